@@ -1,0 +1,25 @@
+# Notes
+
+## Open questions
+- **How far back does a sign-in reach on other devices?** It takes in all of its own device's
+  anonymous run, but joins another device only if the person was signed in and active there within
+  the gap of the sign-in, or later. So two visits of one person can overlap. Reaching further would
+  hold every signed-in visit back for as long as any anonymous device kept browsing.
+- **Should a quiet stream finish its visits?** It doesn't: only later views, the end of the input or
+  a signal do. A timer would make the visits depend on how fast the input came.
+- **Should a restarted worker carry on in the same store?** It doesn't. Open visits live in memory,
+  and a store that exists is refused, so that a replay can't count a view twice. After a crash,
+  replay the input into a new store.
+- **How far are the views' times trusted?** A view over a minute ahead of the worker's clock is
+  refused. In a replay of old views, a wrong time that is still in the past is believed, and the
+  views after it are then refused as late.
+
+## Rules that must always hold
+1. Every accepted view belongs to exactly one visit, and every refused line is reported.
+2. Checkout steps count only in their proper order by event time.
+3. For views within the allowed lateness, the visits come out the same whatever the number of lanes,
+   and whatever order the views arrive in.
+4. A view within the allowed lateness is never refused as late, and no visit is stored while such a
+   view could still change it.
+5. Two people who sign in never share a visit, even on one device.
+6. A slow store slows the worker and loses nothing. If the store fails for good, the run says so.
