@@ -1,0 +1,23 @@
+// A page view, as it comes in on a line of JSON.
+import json { Json }
+
+// An empty user would otherwise make one person of everybody who sent it.
+pub type Name = Text where not it.is_empty(), "can't be empty"
+
+pub data View {
+  id: Name,
+  device: Name,
+  at: Moment,  // when it happened, which may be well before it arrives
+  page: Name,
+  user: Name? = none,
+  source: Text? = none,
+}
+
+pub View is Json
+
+pub fn parse(line: [u8]) -> View { json.decode<View>(line) }
+
+// The order of event time. Ids break ties, so that the order of arrival never does.
+pub fn View.is_before(self, other: View) -> Bool {
+  @at < other.at or (@at == other.at and @id < other.id)
+}
