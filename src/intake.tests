@@ -1,0 +1,34 @@
+import ./samples { minute, view }
+
+const now = minute(1000)
+
+test "a view may be exactly as late as is allowed, and no later" {
+  var intake = Intake.new(10m)
+  intake.admit(view("a", 50), now)
+  intake.admit(view("b", 40), now)
+  expect intake.admit(View { ..view("c", 40), at: minute(40) - 1us }, now) fails :late
+  expect intake.watermark() == :at(minute(40))
+}
+
+test "a view from the future makes no other view late" {
+  var intake = Intake.new(10m)
+  expect intake.admit(view("a", 50_000_000), now) fails :future
+  expect intake.admit(view("a", 1002), now) fails :future
+  intake.admit(view("b", 1), now)
+  intake.admit(view("a", 1001), now)
+}
+
+test "a view that is sent again is never accepted again" (minutes: List<u8>) {
+  var intake = Intake.new(10m), accepted = Set<u8>()
+  for at in minutes + minutes {
+    intake.admit(view("a", at), now) catch _ { continue }
+    expect accepted.add(at)
+  }
+}
+
+test "ids are kept only for the allowed lateness" {
+  var intake = Intake.new(10m)
+  for at in 0..=500 { intake.admit(view("a", at), now) }
+  expect intake.recent_ids.size == 11
+  expect intake.admit(view("a", 490), now) fails :repeated
+}
