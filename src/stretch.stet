@@ -25,3 +25,5 @@ pub fn Stretch.add(edit self, take view: View) {
   if @user is none { @user = view.user }
   @views.push(view)
 }
+
+pub fn Stretch.into_views(take self) -> List<View> { @views }

@@ -1,0 +1,65 @@
+// Makes visits from the stretches of all the lanes.
+//
+// An anonymous stretch is a visit by itself. A signed-in one holds its user's visit open from its
+// sign-in until the gap after its last view has passed, and the visit is finished when nothing
+// holds it open. Sign-ins and releases are taken in order of event time, whichever lane they're
+// from.
+import ./lane { Report, SignIn }
+import ./stretch { Stretch }
+import ./views { View }
+import ./visit { Visit }
+import ./watermark { Watermark }
+
+// `views` are those of the stretches that no longer hold it open.
+data OpenVisit { holders: Size = 0, views: List<View> = [] }
+
+pub type Joiner {
+  gap: Duration,
+  // A stretch that another person's sign-in closed early waits here for the rest of its gap.
+  closed: Heap<Stretch> = Heap(),
+  open: Map<Text, OpenVisit> = Map(),  // by user
+}
+
+pub fn Joiner.new(gap: Duration) -> Joiner { Joiner { gap } }
+
+fn ends_before(a: Stretch, b: Stretch) -> Bool { a.end() < b.end() }
+
+// Takes every lane's report for one watermark. Returns the visits that are now finished, in order
+// of their ends.
+pub fn Joiner.advance(edit self, take reports: List<Report>, watermark: Watermark) -> List<Visit> {
+  var sign_ins = List<SignIn>()
+  for report in take reports {
+    sign_ins.append(report.sign_ins)
+    for stretch in take report.closed { @closed.push(stretch, ends_before) }
+  }
+
+  var finished = List<Visit>()
+  sign_ins.sort_by(sign_in => sign_in.at)
+  for sign_in in sign_ins {
+    @release_passed(:at(sign_in.at), edit finished)
+    @open.get_or_insert(sign_in.user, OpenVisit {}).holders += 1
+  }
+
+  @release_passed(watermark, edit finished)
+  finished.sort_by(visit => (visit.end, visit.id[..]))
+  finished
+}
+
+fn Joiner.release_passed(edit self, watermark: Watermark, edit finished: List<Visit>) {
+  gap = @gap
+  while watermark.pop_passed(edit @closed, ends_before, each => each.end() + gap) is some(stretch) {
+    if @release(stretch) is some(visit) { finished.push(visit) }
+  }
+}
+
+// Returns the stretch's visit, if nothing else holds it open.
+fn Joiner.release(edit self, take stretch: Stretch) -> Visit? {
+  user = stretch.user else return Visit.new(stretch.into_views(), none)
+  var visit = @open.swap_remove(user) else panic("a stretch's sign-in comes before its release")
+  visit.views.append(stretch.into_views())
+  visit.holders -= 1
+  if visit.holders == 0 { return Visit.new(visit.views, user) }
+
+  @open.put(user, visit)
+  none
+}
