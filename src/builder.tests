@@ -1,0 +1,122 @@
+import random
+import ./intake { Intake }
+import ./model
+import ./samples { minute, view }
+import ./views { Name }
+
+const gap = 30m
+
+data Outcome { accepted: List<View> = [], visits: List<Visit> = [] }
+
+// Sends the views through an intake in the order given, and advances after each `batch` of them.
+fn build(views: [View], lanes: LaneCount, lateness: Duration = 20m, batch: Int = 1) -> Outcome {
+  var intake = Intake.new(lateness), builder = Builder.new(lanes, gap), outcome = Outcome {}
+  for arrivals in views.chunks(batch) {
+    for arrival in arrivals {
+      intake.admit(arrival, minute(1_000_000)) catch _ { continue }
+      outcome.accepted.push(arrival)
+      builder.add(arrival)
+    }
+
+    outcome.visits.append(builder.advance(intake.watermark()))
+  }
+
+  outcome.visits.append(builder.advance(:end))
+  outcome
+}
+
+fn grouped(views: [View]) -> Text {
+  build(views, each(1, 2, 5)).visits.map(visit => visit.views.join(" ")).join(" | ")
+}
+
+test "a delayed view joins two visits" {
+  expect grouped([view("a", 0), view("a", 40)]) == "a0 | a40"
+  expect grouped([view("a", 0), view("a", 40), view("a", 20)]) == "a0 a20 a40"
+}
+
+test "signing in joins histories held by two lanes" {
+  expect lane_of("a", 2) != lane_of("b", 2)
+  expect grouped([view("a", 0), view("b", 1), view("a", 2, "ann")]) == "b1 | a0 a2"
+  expect grouped([view("a", 0), view("b", 1), view("a", 2, "ann"), view("b", 3, "ann")])
+    == "a0 b1 a2 b3"
+}
+
+test "a delayed sign-in on a third device joins the visits on two others" {
+  expect grouped([view("a", 0, "ann"), view("b", 40, "ann"), view("c", 20, "ann")]) == "a0 c20 b40"
+}
+
+test "a delayed sign-in takes the history that a later one would have had" {
+  expect grouped([view("a", 0), view("a", 9, "bob"), view("a", 5, "ann")]) == "a0 a5 | a9"
+}
+
+test "somebody who hands a device over can carry on with another" {
+  expect grouped([view("a", 0, "ann"), view("a", 1, "bob"), view("c", 25), view("b", 30, "ann")])
+    == "a1 | c25 | a0 b30"
+}
+
+test "a sign-in doesn't reach a visit that ended more than the gap before it" {
+  expect grouped([view("a", 0, "ann"), view("b", 10), view("b", 31, "ann")]) == "a0 | b10 b31"
+}
+
+test "a device forgets its user between visits" {
+  expect build([view("a", 0, "ann"), view("a", 31)], 1).visits[1].user is none
+}
+
+// A few people on a few devices. Times are multiples of five minutes, so that ties and pauses of
+// exactly the gap are common.
+fn crowd(edit rng: random.Rng) -> List<View> {
+  pages: List<Name> = [
+    "/", "/cart", "/checkout/shipping", "/checkout/payment", "/checkout/complete",
+  ]
+  users: List<Name?> = [none, none, none, "ann", "ann", "bob"]
+  span = 1 + rng.below(100)
+  var views = List<View>()
+  for number in 0..rng.below(60) {
+    views.push(View {
+      id: "v{number}",
+      device: "d{rng.below(4)}",
+      at: minute(5 * rng.below(span)),
+      page: pages[rng.below(pages.size)],
+      user: users[rng.below(users.size)],
+      source: "s{number}",
+    })
+  }
+
+  views
+}
+
+// The order in which the views arrive if each takes up to 20 minutes.
+fn delayed(views: [View], edit rng: random.Rng) -> List<View> {
+  views.map(each => (each.at + 5m * rng.below(5), each)).sorted_by(it => it.0).map(it => it.1)
+}
+
+test "within the allowed lateness, lanes, batches and arrival order change nothing" (seed: Int) {
+  var rng = random.new(seed)
+  views = crowd(edit rng)
+  expected = model.visits(views, gap)
+  for lanes in [1, 2, 3, 8] {
+    expect build(delayed(views, edit rng), lanes, batch: 1 + rng.below(20)).visits == expected
+  }
+}
+
+test "in any order, each accepted view is in exactly one visit, and not another person's" (
+  seed: Int,
+) {
+  var rng = random.new(seed)
+  views = crowd(edit rng)
+  outcome = build(views + views, 1 + rng.below(4), lateness: 30m * rng.below(8))
+  expect outcome.visits == model.visits(outcome.accepted, gap)
+  expect outcome.visits.sum(visit => visit.views.size) == outcome.accepted.size
+  for accepted in outcome.accepted {
+    homes = outcome.visits.filter(visit => visit.views.has(accepted.id))
+    expect homes.size == 1
+    expect accepted.user is none or accepted.user == homes[0].user
+  }
+}
+
+test "the end finishes a visit even if the gap is endless" {
+  var builder = Builder.new(2, forever)
+  builder.add(view("a", 0, "ann"))
+  builder.add(view("b", 1_000_000, "ann"))
+  expect builder.advance(:end).map(visit => visit.views.size) == [2]
+}
