@@ -8,7 +8,7 @@
 - **Should a quiet stream finish its visits?** It doesn't: only later views, the end of the input or
   a signal do. A timer would make the visits depend on how fast the input came.
 - **Should a restarted worker carry on in the same store?** It doesn't. Open visits live in memory,
-  and a store that exists is refused, so that a replay can't count a view twice. After a crash,
+  and a store that isn't empty is refused, so that a replay can't count a view twice. After a crash,
   replay the input into a new store.
 - **How far are the views' times trusted?** A view over a minute ahead of the worker's clock is
   refused. In a replay of old views, a wrong time that is still in the past is believed, and the

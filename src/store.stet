@@ -1,0 +1,39 @@
+// The slow store: a file with a line of JSON for each visit.
+import backoff
+import io
+import json
+import tasks
+import ./visit { Visit }
+
+// With the backoff's doubling pauses, this rides out about ten seconds of trouble.
+const max_attempts = 8
+
+// `count` is the number of visits that are safely stored.
+pub unique type Store { log: io.Appender, delay: Duration, pub readonly count: Size = 0 }
+
+// Each write takes an extra `delay`. Fails if another run has the file, or if there's anything in
+// it, since adding to an earlier run's visits could count a view twice.
+pub fn Store.create(path: Path, delay: Duration) -> Store {
+  var log = io.open_appender(path, wait: 0s)
+  if log.size > 0 { fail io.error(path, :exists) }
+  log.sync()  // The file has to last even if no visit is ever saved.
+  Store { log, delay }
+}
+
+// The visits survive a power cut once this returns.
+pub fn Store.save(edit self, visits: [Visit]) {
+  var lines = ""
+  for visit in visits { lines.add("{json.encode(visit)}\n") }
+
+  backoff.retry_any_failure(() => @write(lines), max_attempts)
+  @count += visits.size
+}
+
+fn Store.write(edit self, lines: Str) {
+  if @delay > 0s and tasks.sleep(@delay) is not :woke { fail @log.file.error(:canceled) }
+
+  // Whatever a failed attempt left would be a second copy.
+  @log.cut_to(@log.synced_size)
+  @log.add(lines)
+  @log.sync()
+}
