@@ -6,7 +6,8 @@ import ./views { View }
 import ./visit { Visit }
 import ./watermark { Watermark }
 
-pub type LaneCount = Int where it >= 1
+// Every lane is visited for every batch, so a slip of the finger here would stall the worker.
+pub type LaneCount = Int where 1 <= it <= 10_000
 
 // A lane with its input and its output, which is all that its thread may touch.
 data Partition { lane: Lane, inbox: List<View> = [], report: Report = Report {} }

@@ -1,0 +1,144 @@
+// The worker is three tasks: one reads, one builds visits and one stores them. The queues between
+// them are bounded, so a slow store ends up slowing the reader.
+import io
+import json
+import parallel
+import queue
+import tasks
+import ./builder { Builder, LaneCount }
+import ./intake { Intake }
+import ./store { Store }
+import ./views { View }
+import ./visit { Visit }
+
+const max_waiting_blocks = 16
+
+// The store takes all that are waiting in one write, so the slower it is, the more each write
+// holds.
+const max_waiting_visits = 4096
+
+pub data Settings { lanes: LaneCount, gap: Duration, lateness: Duration }
+
+pub data Tally { accepted: Size = 0, refused: Size = 0 }
+
+pub data Outcome { tally: Tally, read_error: io.Error?, store_error: io.Error? }
+
+// Some whole lines of the input.
+type Block = List<u8>
+
+type Line = blank | view(View) | malformed(json.Error)
+
+// Reads standard input if there's no file. However the reading ends, the views that were accepted
+// are finished and stored.
+pub fn run(file: Path?, settings: Settings, edit store: Store) -> Outcome {
+  queue.Queue<Block>.new(max_waiting_blocks).with_handle(blocks => {
+    queue.Queue<Visit>.new(max_waiting_visits).with_handle(visits => {
+      (store_error, tally, read_error) = tasks.all(
+        () => store_visits(visits, edit store),
+        () => build_visits(blocks, visits, settings),
+        () => read_input(file, blocks),
+      )
+      Outcome { tally, read_error, store_error }
+    })
+  })
+}
+
+fn read_input(
+  file: Path?,
+  blocks: fn(take queue.Request<Block>) -> queue.Response<Block>,
+) -> io.Error? {
+  var failure: io.Error? = none
+  read_blocks(file, block => queue.put(blocks, block)) catch e { failure = e }
+  queue.close(blocks)
+  failure
+}
+
+// Passes lines on as soon as they're whole, until `put` returns false. A batching LineReader would
+// hold a live stream's lines back until it had a full batch.
+fn read_blocks(file: Path?, put: fn(take Block) -> Bool) {
+  var input = io.reader_or_stdin(file), unfinished = List<u8>()
+  while input.next() is some(chunk) {
+    whole = if chunk.find_last('\n') is some(at) { at + 1 } else { 0 }
+    unfinished.extend(chunk[..whole])
+    if whole > 0 and not put(replace(edit unfinished, [])) { return }
+    unfinished.extend(chunk[whole..])
+  }
+
+  if not unfinished.is_empty() { _ = put(unfinished) }
+}
+
+fn build_visits(
+  blocks: fn(take queue.Request<Block>) -> queue.Response<Block>,
+  visits: fn(take queue.Request<Visit>) -> queue.Response<Visit>,
+  settings: Settings,
+) -> Tally {
+  var intake = Intake.new(settings.lateness), builder = Builder.new(settings.lanes, settings.gap)
+  var tally = Tally {}, line_number = 0
+  while queue.pop_many(blocks, max_waiting_blocks) is :ok(batch) {
+    now = Clock.now()
+    for lines in take parallel.map(batch, block => parse_block(block)) {
+      for line in take lines {
+        line_number += 1
+        match take line {
+          :blank => {}
+          :malformed(cause) => tally.refuse(line_number, "{cause}")
+          :view(view) => {
+            intake.admit(view, now) catch refusal {
+              tally.refuse(line_number, refusal.message)
+              continue
+            }
+
+            builder.add(view)
+            tally.accepted += 1
+          }
+        }
+      }
+    }
+
+    if not put_all(visits, builder.advance(intake.watermark())) { return tally }
+  }
+
+  _ = put_all(visits, builder.advance(:end))
+  queue.close(visits)
+  tally
+}
+
+fn parse_block(block: [u8]) -> List<Line> {
+  (block.strip_suffix("\n") else block).split('\n').map(line => parse_line(line))
+}
+
+fn parse_line(line: [u8]) -> Line {
+  if line.trim().is_empty() { return :blank }
+  :view(views.parse(line) catch e { return :malformed(e) })
+}
+
+fn Tally.refuse(edit self, line_number: Int, reason: LogLine) {
+  @refused += 1
+  Log.line("visits: line {line_number} refused: {reason}")
+}
+
+// Returns false if the store has given up, which it reports itself.
+fn put_all(
+  visits: fn(take queue.Request<Visit>) -> queue.Response<Visit>,
+  take finished: List<Visit>,
+) -> Bool {
+  for visit in take finished {
+    if not queue.put(visits, visit) { return false }
+  }
+
+  true
+}
+
+fn store_visits(
+  visits: fn(take queue.Request<Visit>) -> queue.Response<Visit>,
+  edit store: Store,
+) -> io.Error? {
+  while queue.pop_many(visits, max_waiting_visits) is :ok(batch) {
+    store.save(batch) catch e {
+      tasks.cancel_siblings()
+      return e
+    }
+  }
+
+  none
+}
