@@ -1,6 +1,7 @@
 // The command line, and the exit codes.
 import cli
 import io
+import sockets
 import ./builder { LaneCount }
 import ./store { Store }
 import ./worker
@@ -50,9 +51,20 @@ fn build(options: Build) -> u8 {
   if tally.refused > 0 { exit_lines_refused } else { 0 }
 }
 
+fn build_until_signal(options: Build) -> u8 {
+  (exit_code, received) = sockets.until_signal([:int, :term, :hup], forever, () => build(options))
+
+  // Ending by the signal tells the caller that the stop was clean, so it mustn't hide a failure.
+  if received is some(signal) and exit_code <= exit_lines_refused {
+    Signals.exit_with_signal(signal)
+  }
+
+  exit_code
+}
+
 fn main() -> u8 {
   command = cli.read<Command>("visits") catch e { return cli.report(e) }
   match command {
-    :build(options) => build(options)
+    :build(options) => build_until_signal(options)
   }
 }

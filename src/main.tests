@@ -125,3 +125,26 @@ test "an empty input, a wrong option, a missing input and a store that isn't new
     expect run_command("build in --store in").exit_code == 3 and read_file("in") == "\n"
   })
 }
+
+test "a signal stops the reading, and the accepted views reach a busy store" with scenarios {
+  with_tool(() => {
+    process = start_command("build --store out --store-delay 1m")
+    process.type_text(lines([view("a", 0), view("b", 50)]) + `{"id":"half a li`)
+    wait(1s)
+    process.signal(:term)
+    expect process.wait_for_exit(5m) == 143
+    expect process.stderr() == "visits: accepted_views=2 refused_lines=0 stored_visits=2\n"
+    expect stored() == "a0 | b50"
+  })
+}
+
+test "a signal doesn't hide that the store failed" with scenarios {
+  with_tool(() => {
+    process = start_command("build --store out")
+    process.type_text(lines([view("a", 0)]))
+    wait(1s)
+    set_disk_fault(:full)
+    process.signal(:int)
+    expect process.wait_for_exit(1m) == 3
+  })
+}

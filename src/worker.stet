@@ -28,14 +28,22 @@ type Block = List<u8>
 
 type Line = blank | view(View) | malformed(json.Error)
 
-// Reads standard input if there's no file. However the reading ends, the views that were accepted
-// are finished and stored.
+// Reads standard input if there's no file. A cancel stops only the reading. However the reading
+// ends, the views that were accepted are finished and stored.
 pub fn run(file: Path?, settings: Settings, edit store: Store) -> Outcome {
   queue.Queue<Block>.new(max_waiting_blocks).with_handle(blocks => {
     queue.Queue<Visit>.new(max_waiting_visits).with_handle(visits => {
       (store_error, tally, read_error) = tasks.all(
-        () => store_visits(visits, edit store),
-        () => build_visits(blocks, visits, settings),
+        () => {
+          failure = tasks.uncanceled(forever, () => store_visits(visits, edit store))
+
+          // If the store gave up, the others may still be waiting for room or for input.
+          queue.close(visits)
+          queue.close(blocks)
+          tasks.cancel_siblings()
+          failure
+        },
+        () => tasks.uncanceled(forever, () => build_visits(blocks, visits, settings)),
         () => read_input(file, blocks),
       )
       Outcome { tally, read_error, store_error }
@@ -48,7 +56,12 @@ fn read_input(
   blocks: fn(take queue.Request<Block>) -> queue.Response<Block>,
 ) -> io.Error? {
   var failure: io.Error? = none
-  read_blocks(file, block => queue.put(blocks, block)) catch e { failure = e }
+
+  // Lines that have been taken from a pipe can't be read again, so a cancel mustn't drop them.
+  read_blocks(file, block => tasks.uncanceled(forever, () => queue.put(blocks, block))) catch e {
+    if e.reason is not :canceled { failure = e }
+  }
+
   queue.close(blocks)
   failure
 }
@@ -61,6 +74,7 @@ fn read_blocks(file: Path?, put: fn(take Block) -> Bool) {
     whole = if chunk.find_last('\n') is some(at) { at + 1 } else { 0 }
     unfinished.extend(chunk[..whole])
     if whole > 0 and not put(replace(edit unfinished, [])) { return }
+    if tasks.is_canceled() { return }
     unfinished.extend(chunk[whole..])
   }
 
@@ -134,10 +148,7 @@ fn store_visits(
   edit store: Store,
 ) -> io.Error? {
   while queue.pop_many(visits, max_waiting_visits) is :ok(batch) {
-    store.save(batch) catch e {
-      tasks.cancel_siblings()
-      return e
-    }
+    store.save(batch) catch e { return e }
   }
 
   none
