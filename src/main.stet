@@ -1,18 +1,21 @@
 // The command line, and the exit codes.
 import cli
 import io
+import json
 import sockets
 import ./builder { LaneCount }
 import ./store { Store }
+import ./traffic
 import ./worker
 
 const exit_lines_refused: u8 = 1
 const exit_read_failed: u8 = 2
-const exit_store_failed: u8 = 3
+const exit_write_failed: u8 = 3
 
 // Gathers page views into visits.
 type Command =
-  | build(Build)  // read page views, and store the visits
+  | build(Build)        // read page views, and store the visits
+  | generate(Generate)  // print made-up page views
 
 type Period = Duration where it >= 0s, "can't be negative"
 
@@ -25,12 +28,19 @@ data Build {
   store_delay: Period = 0s,  // make each write to the store this much slower
 }
 
+data Generate {
+  shoppers: Size = 1000,   // how many people to make up
+  seed: Int = 1,           // the same seed gives the same views
+  max_delay: Period = 5m,  // how long a view may take to arrive
+}
+
 Command is cli.Cli
+Generate is cli.Cli
 Build is cli.Cli { file as "FILE" }
 
 fn build(options: Build) -> u8 {
   var store = Store.create(options.store.path(), options.store_delay) catch e {
-    return io.report(exit_store_failed, "visits: can't start a new store: {e}")
+    return io.report(exit_write_failed, "visits: can't start a new store: {e}")
   }
 
   settings = worker.Settings { lanes: options.lanes, gap: options.gap, lateness: options.lateness }
@@ -41,7 +51,7 @@ fn build(options: Build) -> u8 {
   )
 
   if outcome.store_error is some(e) {
-    return io.report(exit_store_failed, "visits: the store failed, and lacks some visits: {e}")
+    return io.report(exit_write_failed, "visits: the store failed, and lacks some visits: {e}")
   }
 
   if outcome.read_error is some(e) {
@@ -62,9 +72,22 @@ fn build_until_signal(options: Build) -> u8 {
   exit_code
 }
 
+fn generate(options: Generate) -> u8 {
+  io.with_stdout(add => {
+    traffic.generate(options.shoppers, options.seed, options.max_delay, view => {
+      add("{json.encode(view)}\n")
+    })
+  }) catch e {
+    return io.report(exit_write_failed, "visits: the output is incomplete: {e}")
+  }
+
+  0
+}
+
 fn main() -> u8 {
   command = cli.read<Command>("visits") catch e { return cli.report(e) }
   match command {
     :build(options) => build_until_signal(options)
+    :generate(options) => generate(options)
   }
 }

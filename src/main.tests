@@ -4,6 +4,7 @@ import server/scenarios {
   CommandResult, becomes_true, consistently, read_file, run_command, set_disk_fault, start_command,
   wait, write_file,
 }
+import ./model
 import ./samples { view }
 import ./views { View }
 import ./visit { Visit }
@@ -146,5 +147,15 @@ test "a signal doesn't hide that the store failed" with scenarios {
     set_disk_fault(:full)
     process.signal(:int)
     expect process.wait_for_exit(1m) == 3
+  })
+}
+
+test "made-up views give the model's visits, with any number of lanes" with scenarios {
+  lanes = each(1, 7)
+  with_tool(() => {
+    input = run_command("generate --shoppers 60").stdout
+    expect run_command("build --store out --lanes {lanes}", input: input).exit_code == 0
+    expect stored_visits() == model.visits(input.lines().map(line => json.decode<View>(line)), 30m)
+    expect stored_visits().any(visit => visit.devices.size > 1)
   })
 }
