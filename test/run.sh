@@ -1,7 +1,36 @@
 #!/bin/sh
-# Runs the built program, $PROGRAM, in an empty folder.
+# Runs the built program, $PROGRAM, in an empty folder. Only here do the lanes get real threads.
 set -e
 
-echo '{"id":"1","device":"a","at":"2026-01-01T10:00:00Z","page":"/cart"}' |
-  "$PROGRAM" build --store one
-grep -qF '"step":"cart"' one
+# Prints the ids of the views in an input, or in a store, sorted.
+input_ids() { cut -d'"' -f4 | LC_ALL=C sort; }
+stored_ids() { sed 's/.*"views":\[//' | tr -d '"]}' | tr , '\n' | LC_ALL=C sort; }
+
+"$PROGRAM" generate --shoppers 100000 --max-delay 0s | "$PROGRAM" build --store in_order --lanes 1
+"$PROGRAM" generate --shoppers 100000 --max-delay 10m > views
+
+# Every view is in exactly one visit.
+input_ids < views > sent
+stored_ids < in_order | cmp - sent
+
+# Lanes, delays and a slow store don't change a byte.
+for lanes in 1 3 64; do
+  "$PROGRAM" build views --store "lanes_$lanes" --lanes "$lanes" --store-delay 20ms
+  cmp in_order "lanes_$lanes"
+done
+
+# A signal while the store is holding everything up loses no accepted view.
+"$PROGRAM" build views --store stopped --store-delay 1s 2> log &
+worker=$!
+while [ ! -s stopped ]; do
+  kill -0 "$worker"
+  sleep 0.1
+done
+kill -TERM "$worker"
+code=0
+wait "$worker" || code=$?
+[ "$code" = 143 ]
+accepted=$(sed 's/.*accepted_views=\([0-9]*\).*/\1/' log)
+[ "$accepted" -lt "$(wc -l < views)" ]
+head -n "$accepted" views | input_ids > sent
+stored_ids < stopped | cmp - sent
