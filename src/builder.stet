@@ -1,30 +1,51 @@
 // Spreads views across lanes by device, runs the lanes in parallel, and joins what they report.
 import fnv
+import parallel
 import ./joiner { Joiner }
 import ./lane { Lane, Report }
-import ./views { View }
-import ./visit { Visit }
+import ./stretch { copies_in }
+import ./views { View, copies }
+import ./visit { Visit, listings }
 import ./watermark { Watermark }
 
 // Every lane is visited for every batch, so a slip of the finger here would stall the worker.
 pub type LaneCount = Int where 1 <= it <= 10_000
 
-// A lane with its input and its output, which is all that its thread may touch.
-data Partition { lane: Lane, inbox: List<View> = [], report: Report = Report {} }
+// A lane with the views that it will take in when its thread next runs.
+data Partition { lane: Lane, inbox: List<View> = [] }
 
 pub type Builder { partitions: List<Partition>, joiner: Joiner }
 
 pub fn Builder.new(lanes: LaneCount, gap: Duration) -> Builder {
+  claim every id: Text { result.held(id) == 0 }
+
   Builder {
     partitions: List.filled_by(lanes, _ => Partition { lane: Lane.new(gap) }),
     joiner: Joiner.new(gap),
   }
 }
 
+spec fn Partition.held(self, id: Text) -> Int { copies(@inbox, id) + @lane.held(id) }
+
+// How many views with this id are anywhere in the builder.
+pub spec fn Builder.held(self, id: Text) -> Int {
+  @partitions.sum(partition => partition.held(id)) + @joiner.held(id)
+}
+
+fn Partition.advance(edit self, watermark: Watermark) -> Report {
+  claim every id: Text {
+    @held(id) + copies_in(result.closed, id) == (old self).held(id)
+  }
+
+  @lane.advance(replace(edit @inbox, []), watermark)
+}
+
 fn lane_of(device: Str, lanes: LaneCount) -> Int { Int(fnv.hash_32(device)) % lanes }
 
 // No watermark that `advance` has been given may have passed the view.
 pub fn Builder.add(edit self, take view: View) {
+  claim every id: Text { @held(id) == (old self).held(id) + copies([old view], id) }
+
   index = lane_of(view.device, @partitions.size)
   @partitions[index].inbox.push(view)
 }
@@ -32,11 +53,14 @@ pub fn Builder.add(edit self, take view: View) {
 // Returns the visits that no view can change any more, in order of their ends. Every lane gets the
 // watermark, even one with no new views, so that a quiet lane holds nothing up.
 pub fn Builder.advance(edit self, watermark: Watermark) -> List<Visit> {
-  @partitions.parallel_each((_, edit partition) => {
-    partition.report = partition.lane.advance(replace(edit partition.inbox, []), watermark)
+  // No view is lost or doubled: it's either still held, or listed once in one of these visits.
+  claim every id: Text { @held(id) + listings(result, id) == (old self).held(id) }
+
+  var reports = List.filled(@partitions.size, Report {})
+  edit partitions = @partitions
+  parallel.each_index(reports.size, index => {
+    reports[index] = partitions[index].advance(watermark)
   })
 
-  var reports = List<Report>()
-  for edit partition in @partitions { reports.push(replace(edit partition.report, Report {})) }
   @joiner.advance(reports, watermark)
 }

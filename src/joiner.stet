@@ -5,9 +5,9 @@
 // holds it open. Sign-ins and releases are taken in order of event time, whichever lane they're
 // from.
 import ./lane { Report, SignIn }
-import ./stretch { Stretch }
-import ./views { View }
-import ./visit { Visit }
+import ./stretch { Stretch, copies_in }
+import ./views { View, copies }
+import ./visit { Visit, listings }
 import ./watermark { Watermark }
 
 // `views` are those of the stretches that no longer hold it open.
@@ -22,11 +22,21 @@ pub type Joiner {
 
 pub fn Joiner.new(gap: Duration) -> Joiner { Joiner { gap } }
 
+pub spec fn Joiner.held(self, id: Text) -> Int {
+  copies_in(@closed.items(), id) + @open.values().sum(visit => copies(visit.views, id))
+}
+
 fn ends_before(a: Stretch, b: Stretch) -> Bool { a.end() < b.end() }
 
 // Takes every lane's report for one watermark. Returns the visits that are now finished, in order
 // of their ends.
 pub fn Joiner.advance(edit self, take reports: List<Report>, watermark: Watermark) -> List<Visit> {
+  // No view is lost or doubled.
+  claim every id: Text {
+    @held(id) + listings(result, id)
+      == (old self).held(id) + (old reports).sum(report => copies_in(report.closed, id))
+  }
+
   var sign_ins = List<SignIn>()
   for report in take reports {
     sign_ins.append(report.sign_ins)
@@ -46,20 +56,30 @@ pub fn Joiner.advance(edit self, take reports: List<Report>, watermark: Watermar
 }
 
 fn Joiner.release_passed(edit self, watermark: Watermark, edit finished: List<Visit>) {
+  claim every id: Text {
+    @held(id) + listings(finished, id) == (old self).held(id) + listings(old finished, id)
+  }
+
   gap = @gap
   while watermark.pop_passed(edit @closed, ends_before, each => each.end() + gap) is some(stretch) {
-    if @release(stretch) is some(visit) { finished.push(visit) }
+    @release(stretch, edit finished)
   }
 }
 
-// Returns the stretch's visit, if nothing else holds it open.
-fn Joiner.release(edit self, take stretch: Stretch) -> Visit? {
-  user = stretch.user else return Visit.new(stretch.into_views(), none)
+// Finishes the stretch's visit, if nothing else holds it open.
+fn Joiner.release(edit self, take stretch: Stretch, edit finished: List<Visit>) {
+  claim every id: Text {
+    @held(id) + listings(finished, id)
+      == (old self).held(id) + listings(old finished, id) + copies((old stretch).views, id)
+  }
+
+  user = stretch.user else return finished.push(Visit.new(stretch.into_views(), none))
   var visit = @open.swap_remove(user) else panic("a stretch's sign-in comes before its release")
   visit.views.append(stretch.into_views())
   visit.holders -= 1
-  if visit.holders == 0 { return Visit.new(visit.views, user) }
-
-  @open.put(user, visit)
-  none
+  if visit.holders == 0 {
+    finished.push(Visit.new(visit.views, user))
+  } else {
+    @open.put(user, visit)
+  }
 }

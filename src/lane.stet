@@ -2,8 +2,8 @@
 //
 // A view waits until the watermark has passed it, and so is grouped in order of event time. That's
 // how a delayed view bridges a gap: it takes its place before the pause is judged to be a break.
-import ./stretch { Stretch }
-import ./views { Name, View }
+import ./stretch { Stretch, copies_in }
+import ./views { Name, View, copies }
 import ./watermark { Watermark }
 
 // The first view of a stretch that names its user.
@@ -25,12 +25,31 @@ pub type Lane {
 
 pub fn Lane.new(gap: Duration) -> Lane { Lane { gap } }
 
+pub spec fn Lane.held(self, id: Text) -> Int {
+  copies(@waiting.items(), id) + copies_in(@open.values(), id)
+}
+
 // Takes in views that no earlier watermark had passed, and reports what this one settles.
 pub fn Lane.advance(edit self, take arrived: List<View>, watermark: Watermark) -> Report {
-  for view in take arrived { @waiting.push(view, View.is_before) }
+  // No view is lost or doubled.
+  claim every id: Text {
+    @held(id) + copies_in(result.closed, id) == (old self).held(id) + copies(old arrived, id)
+  }
+
+  for at, view in take arrived {
+    invariant every id: Text {
+      @held(id) == (old self).held(id) + copies((old arrived)[..at], id)
+    }
+
+    @waiting.push(view, View.is_before)
+  }
 
   var report = Report {}
   while watermark.pop_passed(edit @waiting, View.is_before, each => each.at) is some(view) {
+    invariant every id: Text {
+      @held(id) + copies_in(report.closed, id) == (old self).held(id) + copies(old arrived, id)
+    }
+
     @place(view, edit report)
   }
 
@@ -39,6 +58,11 @@ pub fn Lane.advance(edit self, take arrived: List<View>, watermark: Watermark) -
 }
 
 fn Lane.place(edit self, take view: View, edit report: Report) {
+  claim every id: Text {
+    @held(id) + copies_in(report.closed, id)
+      == (old self).held(id) + copies_in((old report).closed, id) + copies([old view], id)
+  }
+
   if @open.get(view.device) is some(stretch) and not stretch.continues_with(view, @gap) {
     @close(view.device, edit report)
   }
@@ -56,6 +80,11 @@ fn Lane.place(edit self, take view: View, edit report: Report) {
 }
 
 fn Lane.close_idle(edit self, watermark: Watermark, edit report: Report) {
+  claim every id: Text {
+    @held(id) + copies_in(report.closed, id)
+      == (old self).held(id) + copies_in((old report).closed, id)
+  }
+
   while @timeouts.first() is some(next) and watermark.has_passed(next.at) {
     timeout = @timeouts.pop_front() else panic("there is a first timeout")
     if @open.get(timeout.device) is some(stretch) and watermark.has_passed(stretch.end() + @gap) {
@@ -65,5 +94,10 @@ fn Lane.close_idle(edit self, watermark: Watermark, edit report: Report) {
 }
 
 fn Lane.close(edit self, device: Str, edit report: Report) {
+  claim every id: Text {
+    @held(id) + copies_in(report.closed, id)
+      == (old self).held(id) + copies_in((old report).closed, id)
+  }
+
   report.closed.push(@open.swap_remove(device) else panic("the device has an open stretch"))
 }

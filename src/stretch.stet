@@ -1,5 +1,5 @@
 // One person's unbroken run of views on one device. A visit is made of one or more stretches.
-import ./views { Name, View }
+import ./views { Name, View, copies }
 
 // The views are added in order of event time. `user` is none until somebody signs in.
 pub type Stretch { pub readonly views: List<View>, pub readonly user: Name? } where views.size > 0
@@ -27,3 +27,7 @@ pub fn Stretch.add(edit self, take view: View) {
 }
 
 pub fn Stretch.into_views(take self) -> List<View> { @views }
+
+pub spec fn copies_in(stretches: [Stretch], id: Text) -> Int {
+  stretches.sum(stretch => copies(stretch.views, id))
+}

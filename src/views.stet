@@ -21,3 +21,6 @@ pub fn parse(line: [u8]) -> View { json.decode<View>(line) }
 pub fn View.is_before(self, other: View) -> Bool {
   @at < other.at or (@at == other.at and @id < other.id)
 }
+
+// How many of the views have this id. Claims use it to say that no view is lost or doubled.
+pub spec fn copies(views: [View], id: Text) -> Int { views.count(view => view.id == id) }

@@ -46,6 +46,11 @@ pub fn Visit.new(take views: List<View>, user: Name?) -> Visit {
   }
 }
 
+// How many times the visits list this view.
+pub spec fn listings(visits: [Visit], id: Text) -> Int {
+  visits.sum(visit => visit.views.count(listed => listed == id))
+}
+
 fn source_of(view: View) -> Text {
   if view.source is some(source) and not source.is_empty() { source } else { "direct" }
 }
