@@ -47,6 +47,15 @@ pub fn progress(views: [View]) -> List<Reached> {
     any view in views { shows(view, reached.step) and view.at == reached.at }
   }
 
+  // A step is dated by its first view in turn, so a repeat can't put the next step out of order.
+  claim every i in 0..result.size {
+    every view in views {
+      if shows(view, result[i].step) and (i == 0 or result[i - 1].at <= view.at) {
+        result[i].at <= view.at
+      }
+    }
+  }
+
   // It stops short only if the next step was never viewed in its turn.
   claim if result.size < Step.all.size {
     every view in views {
