@@ -23,3 +23,19 @@
    view could still change it.
 5. Two people who sign in never share a visit, even on one device.
 6. A slow store slows the worker and loses nothing. If the store fails for good, the run says so.
+
+## Other rules that a user would notice
+- A device stays signed in until it pauses for more than the gap, or until somebody else signs in on
+  it, whose views from then on go to their own visit. There's no sign-out. After such a pause the
+  device is anonymous again.
+- Views at the same instant are ordered by id. Times are kept to the microsecond.
+- A visit's id is that of its first view. Visits are stored in order of their ends, and then of their ids.
+- Senders have to keep ids unique. The first view to arrive with an id wins, and the id is remembered
+  only until that view's time is beyond the allowed lateness.
+- An empty `id`, `device`, `page` or `user` makes a line malformed, but an empty `source` is direct.
+  Blank lines and unknown fields are skipped.
+- A query, a fragment or a final slash doesn't change which checkout step a page is.
+- There may be 1 to 10,000 lanes.
+- A write to the store holds up to 4,096 visits, and is tried 8 times, over about ten seconds.
+  A crash can leave part of a line at the end of the store.
+- A signal finishes the open visits as they stand, and drops a line that had only partly arrived.
