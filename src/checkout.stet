@@ -23,8 +23,20 @@ fn step_of(page: Str) -> Step? {
 
 spec fn shows(view: View, step: Step) -> Bool { step_of(view.page) == step }
 
+spec fn counts(view: View, step: Step, since: Moment?) -> Bool {
+  shows(view, step) and not (since is some(start) and view.at < start)
+}
+
 // The earliest time at which `step` was viewed, leaving out views before `since`.
 fn first_viewed(views: [View], step: Step, since: Moment?) -> Moment? {
+  claim if result is some(at) {
+    any view in views { counts(view, step, since) and view.at == at }
+  }
+
+  claim every view in views {
+    if counts(view, step, since) { result is some(at) and at <= view.at }
+  }
+
   var first: Moment? = none
   for view in views {
     if since is some(start) and view.at < start { continue }
