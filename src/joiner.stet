@@ -6,7 +6,7 @@
 // from.
 import ./lane { Report, SignIn }
 import ./stretch { Stretch, copies_in }
-import ./views { View, copies }
+import ./views { Name, View, copies }
 import ./visit { Visit, listings }
 import ./watermark { Watermark }
 
@@ -73,13 +73,18 @@ fn Joiner.release(edit self, take stretch: Stretch, edit finished: List<Visit>) 
       == (old self).held(id) + listings(old finished, id) + copies((old stretch).views, id)
   }
 
-  user = stretch.user else return finished.push(Visit.new(stretch.into_views(), none))
+  user = stretch.user else return finish(stretch.into_views(), none, edit finished)
   var visit = @open.swap_remove(user) else panic("a stretch's sign-in comes before its release")
   visit.views.append(stretch.into_views())
   visit.holders -= 1
-  if visit.holders == 0 {
-    finished.push(Visit.new(visit.views, user))
-  } else {
-    @open.put(user, visit)
+  if visit.holders == 0 { finish(visit.views, user, edit finished) } else { @open.put(user, visit) }
+}
+
+fn finish(take views: List<View>, user: Name?, edit finished: List<Visit>) {
+  require views.size > 0
+  claim every id: Text {
+    listings(finished, id) == listings(old finished, id) + copies(old views, id)
   }
+
+  finished.push(Visit.new(views, user))
 }
