@@ -15,7 +15,10 @@ pub data Visit {
   views: List<Text>,  // their ids, in order of event time
 }
 
-pub Visit is Json { writes_null = true }
+pub Visit is Json {
+  writes_null = true
+  is_saved = true
+}
 
 // The views may be in any order.
 pub fn Visit.new(take views: List<View>, user: Name?) -> Visit {
