@@ -29,7 +29,8 @@
   it, whose views from then on go to their own visit. There's no sign-out. After such a pause the
   device is anonymous again.
 - Views at the same instant are ordered by id. Times are kept to the microsecond.
-- A visit's id is that of its first view. Visits are stored in order of their ends, and then of their ids.
+- A visit's id is that of its first view. Visits are stored in order of their ends, then of their
+  ids, and then of their starts.
 - Senders have to keep ids unique. The first view to arrive with an id wins, and the id is remembered
   only until that view's time is beyond the allowed lateness.
 - An empty `id`, `device`, `page` or `user` makes a line malformed, but an empty `source` is direct.

@@ -62,6 +62,18 @@ test "a device forgets its user between visits" {
   expect build([view("a", 0, "ann"), view("a", 31)], 1).visits[1].user is none
 }
 
+test "visits with the same end and a reused id are in order of their starts" {
+  views: List<View> = [
+    View { ..view("a", 0), id: "reused" },
+    view("c", 21),
+    View { ..view("b", 22), id: "reused" },
+    view("a", 25),
+    view("b", 25),
+  ]
+  visits = build(views, each(1, 2, 3, 4, 5), batch: each(1, 5)).visits
+  expect visits.map(visit => visit.devices[0]) == ["c", "a", "b"]
+}
+
 // A few people on a few devices. Times are multiples of five minutes, so that ties and pauses of
 // exactly the gap are common.
 fn crowd(edit rng: random.Rng) -> List<View> {

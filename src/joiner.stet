@@ -51,7 +51,9 @@ pub fn Joiner.advance(edit self, take reports: List<Report>, watermark: Watermar
   }
 
   @release_passed(watermark, edit finished)
-  finished.sort_by(visit => (visit.end, visit.id[..]))
+
+  // An id can come back once the intake has forgotten it, but never with the same time.
+  finished.sort_by(visit => (visit.end, visit.id[..], visit.start))
   finished
 }
 

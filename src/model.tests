@@ -27,7 +27,9 @@ pub fn visits(unsorted: [View], gap: Duration) -> List<Visit> {
 
   var groups = Map<Int, List<View>>()
   for i, view in views { groups.get_or_insert(numbers[i], []).push(view) }
-  groups.values().map(group => describe(group)).sorted_by(visit => (visit.end, visit.id[..]))
+  groups.values()
+    .map(group => describe(group))
+    .sorted_by(visit => (visit.end, visit.id[..], visit.start))
 }
 
 fn link(edit numbers: List<Int>, a: Int, b: Int) {
