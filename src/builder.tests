@@ -4,12 +4,16 @@ import ./model
 import ./samples { minute, view }
 import ./views { Name }
 
-const gap = 30m
-
 data Outcome { accepted: List<View> = [], visits: List<Visit> = [] }
 
 // Sends the views through an intake in the order given, and advances after each `batch` of them.
-fn build(views: [View], lanes: LaneCount, lateness: Duration = 20m, batch: Int = 1) -> Outcome {
+fn build(
+  views: [View],
+  lanes: LaneCount,
+  gap: Duration = 30m,
+  lateness: Duration = 20m,
+  batch: Int = 1,
+) -> Outcome {
   var intake = Intake.new(lateness), builder = Builder.new(lanes, gap), outcome = Outcome {}
   for arrivals in views.chunks(batch) {
     for arrival in arrivals {
@@ -74,40 +78,51 @@ test "visits with the same end and a reused id are in order of their starts" {
   expect visits.map(visit => visit.devices[0]) == ["c", "a", "b"]
 }
 
-// A few people on a few devices. Times are multiples of five minutes, so that ties and pauses of
-// exactly the gap are common.
-fn crowd(edit rng: random.Rng) -> List<View> {
-  pages: List<Name> = [
-    "/", "/cart", "/checkout/shipping", "/checkout/payment", "/checkout/complete",
-  ]
+// Times are whole ticks, and some are a microsecond later, so that ties, pauses of exactly the gap
+// and pauses that are only just longer are all common.
+data Crowd { views: List<View>, tick: Duration, gap: Duration }
+
+fn pick<T: Copy>(choices: [T], edit rng: random.Rng) -> T { choices[rng.below(choices.size)] }
+
+// A few people on a few devices.
+fn crowd(edit rng: random.Rng) -> Crowd {
+  paths = ["/", "/cart", "/carts", "/checkout/shipping", "/checkout/payment", "/checkout/complete"]
+  endings = ["", "", "", "/", "?next=/cart", "/#top", "/?a#b", "/1"]
   users: List<Name?> = [none, none, none, "ann", "ann", "bob"]
-  span = 1 + rng.below(100)
+  tick = pick([1us, 7s, 5m], edit rng)
+  (span, devices) = (1 + rng.below(100), 1 + rng.below(6))
   var views = List<View>()
   for number in 0..rng.below(60) {
     views.push(View {
       id: "v{number}",
-      device: "d{rng.below(4)}",
-      at: minute(5 * rng.below(span)),
-      page: pages[rng.below(pages.size)],
-      user: users[rng.below(users.size)],
-      source: "s{number}",
+      device: "d{rng.below(devices)}",
+      at: minute(0) + tick * rng.below(span) + if rng.chance(0.2) { 1us } else { 0s },
+      page: "{pick(paths, edit rng)}{pick(endings, edit rng)}",
+      user: pick(users, edit rng),
+      source: pick<Text?>([none, "", "s{number}"], edit rng),
     })
   }
 
-  views
+  Crowd { views, tick, gap: pick([0s, tick, tick * 6, tick * 6, tick * 15, forever], edit rng) }
 }
 
-// The order in which the views arrive if each takes up to 20 minutes.
-fn delayed(views: [View], edit rng: random.Rng) -> List<View> {
-  views.map(each => (each.at + 5m * rng.below(5), each)).sorted_by(it => it.0).map(it => it.1)
+// The order in which the views arrive if each takes up to `ticks` ticks.
+fn Crowd.delayed(self, ticks: Int, edit rng: random.Rng) -> List<View> {
+  @views
+    .map(each => (each.at + @tick * rng.below(ticks + 1), each))
+    .sorted_by(it => it.0)
+    .map(it => it.1)
 }
 
 test "within the allowed lateness, lanes, batches and arrival order change nothing" (seed: Int) {
   var rng = random.new(seed)
-  views = crowd(edit rng)
-  expected = model.visits(views, gap)
+  people = crowd(edit rng)
+  expected = model.visits(people.views, people.gap)
   for lanes in [1, 2, 3, 8] {
-    expect build(delayed(views, edit rng), lanes, batch: 1 + rng.below(20)).visits == expected
+    ticks = pick([0, 1, 4, 4, 30], edit rng)
+    arrivals = people.delayed(ticks, edit rng)
+    batch = 1 + rng.below(20)
+    expect build(arrivals, lanes, people.gap, people.tick * ticks, batch).visits == expected
   }
 }
 
@@ -115,14 +130,29 @@ test "in any order, each accepted view is in exactly one visit, and not another 
   seed: Int,
 ) {
   var rng = random.new(seed)
-  views = crowd(edit rng)
-  outcome = build(views + views, 1 + rng.below(4), lateness: 30m * rng.below(8))
+  Crowd { views, tick, gap } = crowd(edit rng)
+  outcome = build(views + views, 1 + rng.below(4), gap, lateness: tick * 6 * rng.below(8))
   expect outcome.visits == model.visits(outcome.accepted, gap)
   expect outcome.visits.sum(visit => visit.views.size) == outcome.accepted.size
   for accepted in outcome.accepted {
     homes = outcome.visits.filter(visit => visit.views.has(accepted.id))
     expect homes.size == 1
     expect accepted.user is none or accepted.user == homes[0].user
+  }
+}
+
+test "a visit is finished as soon as no view can change it, and no sooner" (seed: Int) {
+  var rng = random.new(seed)
+  people = crowd(edit rng)
+  expected = model.visits(people.views, people.gap)
+  var intake = Intake.new(people.tick * 4), builder = Builder.new(1 + rng.below(4), people.gap)
+  var finished = List<Visit>()
+  for arrival in people.delayed(4, edit rng) {
+    intake.admit(arrival, minute(1_000_000))
+    builder.add(arrival)
+    finished.append(builder.advance(intake.watermark()))
+    expect finished
+      == expected.filter(visit => intake.watermark().has_passed(visit.end + people.gap))
   }
 }
 

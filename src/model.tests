@@ -47,7 +47,7 @@ fn describe(views: [View]) -> Visit {
     id: first.id,
     user: views.first_where(view => view.user is not none)?.user,
     devices,
-    source: first.source else "direct",
+    source: if first.source == "" { "direct" } else { first.source else "direct" },
     start: first.at,
     end: last.at,
     length_ms: (last.at - first.at).ms(),
@@ -60,10 +60,15 @@ fn funnel(views: [View]) -> List<Reached> {
   pages = ["/cart", "/checkout/shipping", "/checkout/payment", "/checkout/complete"]
   var reached = List<Reached>(), since = views[0].at
   for i, page in pages {
-    next = views.first_where(view => view.page == page and view.at >= since) else break
+    next = views.first_where(view => is_page(view.page, page) and view.at >= since) else break
     since = next.at
     reached.push(Reached { step: Step.all[i], at: since })
   }
 
   reached
+}
+
+fn is_page(address: Str, page: Str) -> Bool {
+  rest = address.strip_prefix(page) else return false
+  rest == "" or rest == "/" or ["?", "#", "/?", "/#"].any(mark => rest.starts_with(mark))
 }
