@@ -47,33 +47,50 @@ fn first_viewed(views: [View], step: Step, since: Moment?) -> Moment? {
   first
 }
 
-// The steps that count, each with the first time at which it did. The views may be in any order.
-pub fn progress(views: [View]) -> List<Reached> {
-  // No step is skipped, and none is dated before the one that it follows.
-  claim result.size <= Step.all.size
-  claim every i in 0..result.size { result[i].step == Step.all[i] }
-  claim every i in 1..result.size { result[i - 1].at <= result[i].at }
+// Whether these are the steps that count, each with the first time at which it did.
+pub spec fn is_progress(steps: [Reached], views: [View]) -> Bool {
+  is_in_order(steps)
+    and was_viewed(steps, views)
+    and is_earliest(steps, views)
+    and misses_nothing(steps, views)
+}
 
-  // Nobody is credited with a page that they didn't view at that time.
-  claim every reached in result {
+// No step is skipped, and none is dated before the one that it follows.
+spec fn is_in_order(steps: [Reached]) -> Bool {
+  steps.size <= Step.all.size
+    and (every i in 0..steps.size { steps[i].step == Step.all[i] })
+    and every i in 1..steps.size { steps[i - 1].at <= steps[i].at }
+}
+
+// Nobody is credited with a page that they didn't view at that time.
+spec fn was_viewed(steps: [Reached], views: [View]) -> Bool {
+  every reached in steps {
     any view in views { shows(view, reached.step) and view.at == reached.at }
   }
+}
 
-  // A step is dated by its first view in turn, so a repeat can't put the next step out of order.
-  claim every i in 0..result.size {
+// A step is dated by its first view in turn, so a repeat can't put the next step out of order.
+spec fn is_earliest(steps: [Reached], views: [View]) -> Bool {
+  every i in 0..steps.size {
     every view in views {
-      if shows(view, result[i].step) and (i == 0 or result[i - 1].at <= view.at) {
-        result[i].at <= view.at
+      if shows(view, steps[i].step) and (i == 0 or steps[i - 1].at <= view.at) {
+        steps[i].at <= view.at
       }
     }
   }
+}
 
-  // It stops short only if the next step was never viewed in its turn.
-  claim if result.size < Step.all.size {
-    every view in views {
-      if shows(view, Step.all[result.size]) { result.last() is some(last) and view.at < last.at }
-    }
+// The steps stop short only if the next one was never viewed in its turn.
+spec fn misses_nothing(steps: [Reached], views: [View]) -> Bool {
+  next = Step.all.get(steps.size) else return true
+  every view in views {
+    if shows(view, next) { steps.last() is some(last) and view.at < last.at }
   }
+}
+
+// The views may be in any order.
+pub fn progress(views: [View]) -> List<Reached> {
+  claim is_progress(result, views)
 
   var reached = List<Reached>()
   for step in Step.all {

@@ -6,7 +6,7 @@
 // from.
 import ./lane { Report, SignIn }
 import ./stretch { Stretch, copies_in }
-import ./views { Name, View, copies }
+import ./views { Name, View, copies, is_only_user }
 import ./visit { Visit, listings }
 import ./watermark { Watermark }
 
@@ -19,6 +19,10 @@ pub type Joiner {
   closed: Heap<Stretch> = Heap(),
   open: Map<Text, OpenVisit> = Map(),  // by user
 }
+  // Two people who sign in never share a visit.
+  claim every user, visit in @open {
+    every view in visit.views { view.user is none or view.user == user }
+  }
 
 pub fn Joiner.new(gap: Duration) -> Joiner { Joiner { gap } }
 
@@ -84,6 +88,7 @@ fn Joiner.release(edit self, take stretch: Stretch, edit finished: List<Visit>) 
 
 fn finish(take views: List<View>, user: Name?, edit finished: List<Visit>) {
   require views.size > 0
+  proved require is_only_user(user, views)
   claim every id: Text {
     listings(finished, id) == listings(old finished, id) + copies(old views, id)
   }

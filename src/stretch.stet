@@ -1,10 +1,10 @@
 // One person's unbroken run of views on one device. A visit is made of one or more stretches.
-import ./views { Name, View, copies }
+import ./views { Name, View, copies, is_only_user }
 
 // The views are added in order of event time. `user` is none until somebody signs in.
 pub type Stretch { pub readonly views: List<View>, pub readonly user: Name? } where views.size > 0
   // Two people who sign in never share a stretch.
-  claim every view in @views { view.user is none or view.user == @user }
+  claim is_only_user(@user, @views)
 
 pub fn Stretch.new(take first: View) -> Stretch { Stretch { user: first.user, views: [first] } }
 

@@ -24,3 +24,9 @@ pub fn View.is_before(self, other: View) -> Bool {
 
 // How many of the views have this id. Claims use it to say that no view is lost or doubled.
 pub spec fn copies(views: [View], id: Text) -> Int { views.count(view => view.id == id) }
+
+// Whether this is the one person who signed in among the views, or none if nobody did.
+pub spec fn is_only_user(user: Name?, views: [View]) -> Bool {
+  (every view in views { view.user is none or view.user == user })
+    and (user is none or any view in views { view.user == user })
+}

@@ -1,7 +1,7 @@
 // A finished visit, as it's stored.
 import json { Json }
 import ./checkout { Reached }
-import ./views { Name, View }
+import ./views { Name, View, is_only_user }
 
 pub data Visit {
   id: Text,  // that of its first view
@@ -20,18 +20,33 @@ pub Visit is Json {
   is_saved = true
 }
 
+// Whether the visit is made of these views, which may be in any order.
+pub spec fn Visit.sums_up(self, views: [View]) -> Bool {
+  opaque
+
+  // It lists each of them once, and no others.
+  is_permutation(@views, views.map(view => view.id))
+    // It lasts from its first view to its last, and has the id and the source of the first.
+    and (every view in views { @start <= view.at <= @end })
+    and (any first in views {
+      @begins_with(first) and every view in views { not view.is_before(first) }
+    })
+    and (any view in views { view.at == @end })
+    and @length_ms == (@end - @start).ms()
+    and checkout.is_progress(@checkout, views)
+    and is_only_user(@user, views)
+}
+
+spec fn Visit.begins_with(self, first: View) -> Bool {
+  @id == first.id and @start == first.at and @source == source_of(first)
+}
+
 // The views may be in any order.
 pub fn Visit.new(take views: List<View>, user: Name?) -> Visit {
   require views.size > 0
-
-  // It lists each of its views once, and no others.
+  proved require is_only_user(user, views)
+  claim result.sums_up(old views)
   claim is_permutation(result.views, (old views).map(view => view.id))
-
-  // It lasts from its first view to its last, and its source is that of a first view.
-  claim every view in old views { result.start <= view.at <= result.end }
-  claim any view in old views { view.at == result.start and result.source == source_of(view) }
-  claim any view in old views { view.at == result.end }
-  claim result.length_ms == (result.end - result.start).ms()
 
   views.sort_with(View.is_before)
   first = views[0]
