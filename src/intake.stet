@@ -1,6 +1,6 @@
 // Decides which views are accepted. There's one intake, ahead of the lanes, so that the number of
 // lanes can't change what counts as late.
-import ./views { View }
+import ./views { View, are_distinct }
 import ./watermark { Watermark }
 
 // Without this limit, one device with a wrong clock would make every other view late.
@@ -22,12 +22,44 @@ pub type Intake {
   // An id is forgotten once a second copy of its view would be late anyway.
   recent_ids: Set<Text> = Set(),
   receipts: Heap<Receipt> = Heap(),
+  pub readonly accepted: ProofOnly<List<View>> = proof_only([]),
+}
+  // No view is accepted twice, however long after the first copy the second comes.
+  claim are_distinct(@accepted)
+  claim every view in @accepted { @newest is some(newest) and view.at <= newest }
+  // An id is remembered for just as long as its view is within the lateness.
+  claim is_heap(@receipts.items(), Receipt.is_before)
+  claim every id: Text {
+    @receipts.items().count(receipt => receipt.id == id) == if @recent_ids.has(id) { 1 } else { 0 }
+  }
+  claim are_recent(@receipts.items(), @accepted, watermark_of(@newest, @lateness))
+
+// Whether the receipts are those of the accepted views that the watermark hasn't passed.
+spec fn are_recent(receipts: [Receipt], accepted: [View], watermark: Watermark) -> Bool {
+  (every receipt in receipts { not watermark.has_passed(receipt.at) })
+    and are_for(receipts, accepted, watermark)
+}
+
+spec fn are_for(receipts: [Receipt], accepted: [View], watermark: Watermark) -> Bool {
+  (every receipt in receipts {
+    any view in accepted { view.id == receipt.id and view.at == receipt.at }
+  })
+    and every view in accepted {
+      watermark.has_passed(view.at) or receipts.has(Receipt { at: view.at, id: view.id })
+    }
 }
 
 pub fn Intake.new(lateness: Duration) -> Intake { Intake { lateness } }
 
-pub fn Intake.watermark(self) -> Watermark {
-  if @newest is some(newest) { :at(newest - @lateness) } else { :start }
+pub fn Intake.watermark(self) -> Watermark { watermark_of(@newest, @lateness) }
+
+fn watermark_of(newest: Moment?, lateness: Duration) -> Watermark {
+  if newest is some(time) { :at(time - lateness) } else { :start }
+}
+
+// Whether a view with this id was accepted, and is still within the lateness.
+pub spec fn Intake.remembers(self, id: Text) -> Bool {
+  any view in @accepted { view.id == id and not @watermark().has_passed(view.at) }
 }
 
 fn Intake.refusal(self, view: View, now: Moment) -> Refusal? {
@@ -39,9 +71,10 @@ fn Intake.refusal(self, view: View, now: Moment) -> Refusal? {
 
 // Fails with a Refusal unless the view is accepted.
 pub fn Intake.admit(edit self, view: View, now: Moment) {
-  // A new view within the allowed lateness is accepted.
+  // A view is accepted just if it's new, within the allowed lateness and not from the future.
   spec is_on_time = not (old @newest is some(newest) and view.at < newest - (old @lateness))
-  claim if is_on_time and view.at <= now and not (old @recent_ids).has(view.id) { succeeds }
+  claim succeeds == (is_on_time and view.at <= now + 1m and not (old self).remembers(view.id))
+  claim @accepted == if succeeds { old @accepted + [view] } else { old @accepted }
 
   // What's settled stays settled, and no view gets in there.
   claim every time: Moment {
@@ -55,12 +88,21 @@ pub fn Intake.admit(edit self, view: View, now: Moment) {
   claim @lateness == old @lateness
 
   if @refusal(view, now) is some(reason) { fail reason }
-  @newest = max(@newest else view.at, view.at)
+  newest = max(@newest else view.at, view.at)
+  watermark = watermark_of(newest, @lateness)
+  @newest = newest
+  @accepted = proof_only(@accepted + [view])
   @recent_ids.add(view.id)
   @receipts.push(Receipt { at: view.at, id: view.id }, Receipt.is_before)
 
-  watermark = @watermark()
   while watermark.pop_passed(edit @receipts, Receipt.is_before, each => each.at) is some(receipt) {
+    invariant is_heap(@receipts.items(), Receipt.is_before)
+    invariant every id: Text {
+      @receipts.items().count(each => each.id == id) == if @recent_ids.has(id) { 1 } else { 0 }
+    }
+
+    invariant are_for(@receipts.items(), @accepted, watermark)
+
     @recent_ids.swap_remove(receipt.id)
   }
 }

@@ -32,3 +32,14 @@ test "ids are kept only for the allowed lateness" {
   expect intake.recent_ids.size == 11
   expect intake.admit(view("a", 490), now) fails :repeated
 }
+
+test "an id may be used again only once its view is beyond the lateness" {
+  var intake = Intake.new(10m)
+  again = View { ..view("b", 5), id: "a0" }
+  intake.admit(view("a", 0), now)
+  intake.admit(view("a", 10), now)
+  expect intake.admit(again, now) fails :repeated
+
+  intake.admit(View { ..view("b", 10), at: minute(10) + 1us }, now)
+  intake.admit(again, now)
+}

@@ -30,3 +30,10 @@ pub spec fn is_only_user(user: Name?, views: [View]) -> Bool {
   (every view in views { view.user is none or view.user == user })
     and (user is none or any view in views { view.user == user })
 }
+
+// Whether no two of the views have the same id and time, so that `is_before` orders them all.
+pub spec fn are_distinct(views: [View]) -> Bool {
+  every j in 0..views.size {
+    every i in 0..j { views[i].id != views[j].id or views[i].at != views[j].at }
+  }
+}
