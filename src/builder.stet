@@ -6,7 +6,7 @@ import ./lane { Lane, Report }
 import ./stretch { copies_in }
 import ./views { View, copies }
 import ./visit { Visit, listings }
-import ./watermark { Watermark }
+import ./watermark { Period, Watermark }
 
 // Every lane is visited for every batch, so a slip of the finger here would stall the worker.
 pub type LaneCount = Int where 1 <= it <= 10_000
@@ -14,10 +14,16 @@ pub type LaneCount = Int where 1 <= it <= 10_000
 // A lane with the views that it will take in when its thread next runs.
 data Partition { lane: Lane, inbox: List<View> = [] }
 
-pub type Builder { partitions: List<Partition>, joiner: Joiner }
+pub type Builder {
+  partitions: List<Partition>,
+  joiner: Joiner,
+  // the latest that it was given
+  pub readonly watermark: ProofOnly<Watermark> = proof_only(:start),
+}
 
-pub fn Builder.new(lanes: LaneCount, gap: Duration) -> Builder {
+pub fn Builder.new(lanes: LaneCount, gap: Period) -> Builder {
   claim every id: Text { result.held(id) == 0 }
+  claim result.watermark is :start
 
   Builder {
     partitions: List.filled_by(lanes, _ => Partition { lane: Lane.new(gap) }),
@@ -42,8 +48,9 @@ fn Partition.advance(edit self, watermark: Watermark) -> Report {
 
 fn lane_of(device: Str, lanes: LaneCount) -> Int { Int(fnv.hash_32(device)) % lanes }
 
-// No watermark that `advance` has been given may have passed the view.
 pub fn Builder.add(edit self, take view: View) {
+  proved require not @watermark.has_passed(view.at)
+  claim @watermark == old @watermark
   claim every id: Text { @held(id) == (old self).held(id) + copies([old view], id) }
 
   index = lane_of(view.device, @partitions.size)
@@ -53,6 +60,9 @@ pub fn Builder.add(edit self, take view: View) {
 // Returns the visits that no view can change any more, in order of their ends. Every lane gets the
 // watermark, even one with no new views, so that a quiet lane holds nothing up.
 pub fn Builder.advance(edit self, watermark: Watermark) -> List<Visit> {
+  proved require watermark.follows(@watermark)
+  claim @watermark == watermark
+
   // No view is lost or doubled: it's either still held, or listed once in one of these visits.
   claim every id: Text { @held(id) + listings(result, id) == (old self).held(id) }
 
@@ -62,5 +72,6 @@ pub fn Builder.advance(edit self, watermark: Watermark) -> List<Visit> {
     reports[index] = partitions[index].advance(watermark)
   })
 
+  @watermark = proof_only(watermark)
   @joiner.advance(reports, watermark)
 }

@@ -77,10 +77,7 @@ pub fn Intake.admit(edit self, view: View, now: Moment) {
   claim @accepted == if succeeds { old @accepted + [view] } else { old @accepted }
 
   // What's settled stays settled, and no view gets in there.
-  claim every time: Moment {
-    if (old self).watermark().has_passed(time) { @watermark().has_passed(time) }
-  }
-
+  claim @watermark().follows((old self).watermark())
   claim if succeeds { not (old self).watermark().has_passed(view.at) }
 
   // Time moves only to an accepted view, so a refused one makes no other view late.

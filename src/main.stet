@@ -4,8 +4,10 @@ import io
 import json
 import sockets
 import ./builder { LaneCount }
+import ./pipeline { Settings }
 import ./store { Store }
 import ./traffic
+import ./watermark { Period }
 import ./worker
 
 const exit_lines_refused: u8 = 1
@@ -16,8 +18,6 @@ const exit_write_failed: u8 = 3
 type Command =
   | build(Build)        // read page views, and store the visits
   | generate(Generate)  // print made-up page views
-
-type Period = Duration where it >= 0s, "can't be negative"
 
 data Build {
   file: cli.File?,           // a line of JSON for each view (default: standard input)
@@ -43,7 +43,7 @@ fn build(options: Build) -> u8 {
     return io.report(exit_write_failed, "visits: can't start a new store: {e}")
   }
 
-  settings = worker.Settings { lanes: options.lanes, gap: options.gap, lateness: options.lateness }
+  settings = Settings { lanes: options.lanes, gap: options.gap, lateness: options.lateness }
   outcome = worker.run(options.file?.path(), settings, edit store)
   tally = outcome.tally
   Log.line(

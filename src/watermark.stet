@@ -2,12 +2,19 @@
 // more, so whatever happened then is settled.
 pub type Watermark = start | at(Moment) | end
 
+pub type Period = Duration where it >= 0s, "can't be negative"
+
 pub fn Watermark.has_passed(self, time: Moment) -> Bool {
   match self {
     :start => false
     :at(mark) => time < mark
     :end => true
   }
+}
+
+// Whether this has got at least as far as `earlier`.
+pub spec fn Watermark.follows(self, earlier: Watermark) -> Bool {
+  every time: Moment { @has_passed(time) or not earlier.has_passed(time) }
 }
 
 // Removes and returns the heap's first item, if the watermark has passed its time.

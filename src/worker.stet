@@ -5,8 +5,7 @@ import json
 import parallel
 import queue
 import tasks
-import ./builder { Builder, LaneCount }
-import ./intake { Intake }
+import ./pipeline { Pipeline, Settings }
 import ./store { Store }
 import ./views { View }
 import ./visit { Visit }
@@ -16,8 +15,6 @@ const max_waiting_blocks = 16
 // The store takes all that are waiting in one write, so the slower it is, the more each write
 // holds.
 const max_waiting_visits = 4096
-
-pub data Settings { lanes: LaneCount, gap: Duration, lateness: Duration }
 
 pub data Tally { accepted: Size = 0, refused: Size = 0 }
 
@@ -86,8 +83,7 @@ fn build_visits(
   visits: fn(take queue.Request<Visit>) -> queue.Response<Visit>,
   settings: Settings,
 ) -> Tally {
-  var intake = Intake.new(settings.lateness), builder = Builder.new(settings.lanes, settings.gap)
-  var tally = Tally {}, line_number = 0
+  var pipeline = Pipeline.new(settings), tally = Tally {}, line_number = 0
   while queue.pop_many(blocks, max_waiting_blocks) is :ok(batch) {
     now = Clock.now()
     for lines in take parallel.map(batch, block => parse_block(block)) {
@@ -97,22 +93,21 @@ fn build_visits(
           :blank => {}
           :malformed(cause) => tally.refuse(line_number, "{cause}")
           :view(view) => {
-            intake.admit(view, now) catch refusal {
+            pipeline.add(view, now) catch refusal {
               tally.refuse(line_number, refusal.message)
               continue
             }
 
-            builder.add(view)
             tally.accepted += 1
           }
         }
       }
     }
 
-    if not put_all(visits, builder.advance(intake.watermark())) { return tally }
+    if not put_all(visits, pipeline.advance()) { return tally }
   }
 
-  _ = put_all(visits, builder.advance(:end))
+  _ = put_all(visits, pipeline.finish())
   queue.close(visits)
   tally
 }

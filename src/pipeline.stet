@@ -1,0 +1,50 @@
+// The intake and the builder together: views go in, and finished visits come out.
+import ./builder { Builder, LaneCount }
+import ./intake { Intake }
+import ./views { View, copies }
+import ./visit { Visit, listings }
+import ./watermark { Period }
+
+pub data Settings { lanes: LaneCount, gap: Period, lateness: Period }
+
+// `finished` is all the visits that `advance` has returned.
+pub type Pipeline {
+  pub readonly intake: Intake,
+  builder: Builder,
+  pub readonly finished: ProofOnly<List<Visit>> = proof_only([]),
+}
+  // Each accepted view is either still held, or listed once in a finished visit.
+  claim every id: Text {
+    @builder.held(id) + listings(@finished, id) == copies(@intake.accepted, id)
+  }
+  claim @intake.watermark().follows(@builder.watermark)
+
+pub fn Pipeline.new(settings: Settings) -> Pipeline {
+  claim result.intake.accepted.is_empty() and result.finished.is_empty()
+
+  Pipeline {
+    intake: Intake.new(settings.lateness),
+    builder: Builder.new(settings.lanes, settings.gap),
+  }
+}
+
+// Fails with a Refusal unless the view is accepted.
+pub fn Pipeline.add(edit self, take view: View, now: Moment) {
+  claim @intake.accepted == (old @intake).accepted + if succeeds { [old view] } else { [] }
+  claim @finished == old @finished
+
+  @intake.admit(view, now)
+  @builder.add(view)
+}
+
+// Returns the visits that no view can change any more, in order of their ends.
+pub fn Pipeline.advance(edit self) -> List<Visit> {
+  claim @finished == old @finished + result
+
+  visits = @builder.advance(@intake.watermark())
+  @finished = proof_only(@finished + visits)
+  visits
+}
+
+// Returns the rest of the visits, at the end of the input.
+pub fn Pipeline.finish(take self) -> List<Visit> { @builder.advance(:end) }

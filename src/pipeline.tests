@@ -1,0 +1,153 @@
+import random
+import ./model
+import ./samples { minute, view }
+import ./views { Name }
+
+data Outcome { accepted: List<View> = [], visits: List<Visit> = [] }
+
+// Adds the views in the order given, and advances after each `batch` of them.
+fn build(
+  views: [View],
+  lanes: LaneCount,
+  gap: Period = 30m,
+  lateness: Period = 20m,
+  batch: Int = 1,
+) -> Outcome {
+  var pipeline = Pipeline.new(Settings { lanes, gap, lateness }), outcome = Outcome {}
+  for arrivals in views.chunks(batch) {
+    for arrival in arrivals {
+      pipeline.add(arrival, minute(1_000_000)) catch _ { continue }
+      outcome.accepted.push(arrival)
+    }
+
+    outcome.visits.append(pipeline.advance())
+  }
+
+  outcome.visits.append(pipeline.finish())
+  outcome
+}
+
+fn grouped(views: [View]) -> Text {
+  build(views, each(1, 2, 5)).visits.map(visit => visit.views.join(" ")).join(" | ")
+}
+
+test "a delayed view joins two visits" {
+  expect grouped([view("a", 0), view("a", 40)]) == "a0 | a40"
+  expect grouped([view("a", 0), view("a", 40), view("a", 20)]) == "a0 a20 a40"
+}
+
+test "signing in joins histories held by two lanes" {
+  expect grouped([view("a", 0), view("b", 1), view("a", 2, "ann")]) == "b1 | a0 a2"
+  expect grouped([view("a", 0), view("b", 1), view("a", 2, "ann"), view("b", 3, "ann")])
+    == "a0 b1 a2 b3"
+}
+
+test "a delayed sign-in on a third device joins the visits on two others" {
+  expect grouped([view("a", 0, "ann"), view("b", 40, "ann"), view("c", 20, "ann")]) == "a0 c20 b40"
+}
+
+test "a delayed sign-in takes the history that a later one would have had" {
+  expect grouped([view("a", 0), view("a", 9, "bob"), view("a", 5, "ann")]) == "a0 a5 | a9"
+}
+
+test "somebody who hands a device over can carry on with another" {
+  expect grouped([view("a", 0, "ann"), view("a", 1, "bob"), view("c", 25), view("b", 30, "ann")])
+    == "a1 | c25 | a0 b30"
+}
+
+test "a sign-in doesn't reach a visit that ended more than the gap before it" {
+  expect grouped([view("a", 0, "ann"), view("b", 10), view("b", 31, "ann")]) == "a0 | b10 b31"
+}
+
+test "a device forgets its user between visits" {
+  expect build([view("a", 0, "ann"), view("a", 31)], 1).visits[1].user is none
+}
+
+test "visits with the same end and a reused id are in order of their starts" {
+  views: List<View> = [
+    View { ..view("a", 0), id: "reused" },
+    view("c", 21),
+    View { ..view("b", 22), id: "reused" },
+    view("a", 25),
+    view("b", 25),
+  ]
+  visits = build(views, each(1, 2, 3, 4, 5), batch: each(1, 5)).visits
+  expect visits.map(visit => visit.devices[0]) == ["c", "a", "b"]
+}
+
+// Times are whole ticks, and some are a microsecond later, so that ties, pauses of exactly the gap
+// and pauses that are only just longer are all common.
+data Crowd { views: List<View>, tick: Duration, gap: Period }
+
+fn pick<T: Copy>(choices: [T], edit rng: random.Rng) -> T { choices[rng.below(choices.size)] }
+
+// A few people on a few devices.
+fn crowd(edit rng: random.Rng) -> Crowd {
+  paths = ["/", "/cart", "/carts", "/checkout/shipping", "/checkout/payment", "/checkout/complete"]
+  endings = ["", "", "", "/", "?next=/cart", "/#top", "/?a#b", "/1"]
+  users: List<Name?> = [none, none, none, "ann", "ann", "bob"]
+  tick = pick([1us, 7s, 5m], edit rng)
+  (span, devices) = (1 + rng.below(100), 1 + rng.below(6))
+  var views = List<View>()
+  for number in 0..rng.below(60) {
+    views.push(View {
+      id: "v{number}",
+      device: "d{rng.below(devices)}",
+      at: minute(0) + tick * rng.below(span) + if rng.chance(0.2) { 1us } else { 0s },
+      page: "{pick(paths, edit rng)}{pick(endings, edit rng)}",
+      user: pick(users, edit rng),
+      source: pick<Text?>([none, "", "s{number}"], edit rng),
+    })
+  }
+
+  Crowd { views, tick, gap: pick([0s, tick, tick * 6, tick * 6, tick * 15, forever], edit rng) }
+}
+
+// The order in which the views arrive if each takes up to `ticks` ticks.
+fn Crowd.delayed(self, ticks: Int, edit rng: random.Rng) -> List<View> {
+  @views
+    .map(each => (each.at + @tick * rng.below(ticks + 1), each))
+    .sorted_by(it => it.0)
+    .map(it => it.1)
+}
+
+test "within the allowed lateness, lanes, batches and arrival order change nothing" (seed: Int) {
+  var rng = random.new(seed)
+  people = crowd(edit rng)
+  expected = model.visits(people.views, people.gap)
+  for lanes in [1, 2, 3, 8] {
+    ticks = pick([0, 1, 4, 4, 30], edit rng)
+    arrivals = people.delayed(ticks, edit rng)
+    batch = 1 + rng.below(20)
+    expect build(arrivals, lanes, people.gap, people.tick * ticks, batch).visits == expected
+  }
+}
+
+test "in any order, each accepted view is in exactly one visit, and not another person's" (
+  seed: Int,
+) {
+  var rng = random.new(seed)
+  Crowd { views, tick, gap } = crowd(edit rng)
+  outcome = build(views + views, 1 + rng.below(4), gap, lateness: tick * 6 * rng.below(8))
+  expect outcome.visits == model.visits(outcome.accepted, gap)
+  expect outcome.visits.sum(visit => visit.views.size) == outcome.accepted.size
+  for accepted in outcome.accepted {
+    homes = outcome.visits.filter(visit => visit.views.has(accepted.id))
+    expect homes.size == 1
+    expect accepted.user is none or accepted.user == homes[0].user
+  }
+}
+
+test "a visit is finished as soon as no view can change it, and no sooner" (seed: Int) {
+  var rng = random.new(seed)
+  people = crowd(edit rng)
+  expected = model.visits(people.views, people.gap)
+  settings = Settings { lanes: 1 + rng.below(4), gap: people.gap, lateness: people.tick * 4 }
+  var pipeline = Pipeline.new(settings), finished = List<Visit>(), newest = minute(0)
+  for arrival in people.delayed(4, edit rng) {
+    pipeline.add(arrival, minute(1_000_000))
+    newest = max(newest, arrival.at)
+    finished.append(pipeline.advance())
+    expect finished == expected.filter(visit => visit.end + people.gap < newest - settings.lateness)
+  }
+}
