@@ -12,7 +12,8 @@ import ./watermark { Period, Watermark }
 pub type LaneCount = Int where 1 <= it <= 10_000
 
 // A lane with the views that it will take in when its thread next runs.
-data Partition { lane: Lane, inbox: List<View> = [] }
+type Partition { lane: Lane, inbox: List<View> = [] }
+  claim @lane.is_settled() and every view in @inbox { not @lane.watermark.has_passed(view.at) }
 
 pub type Builder {
   partitions: List<Partition>,
@@ -20,6 +21,7 @@ pub type Builder {
   // the latest that it was given
   pub readonly watermark: ProofOnly<Watermark> = proof_only(:start),
 }
+  claim every partition in @partitions { partition.lane.watermark == @watermark }
 
 pub fn Builder.new(lanes: LaneCount, gap: Period) -> Builder {
   claim every id: Text { result.held(id) == 0 }
@@ -39,6 +41,8 @@ pub spec fn Builder.held(self, id: Text) -> Int {
 }
 
 fn Partition.advance(edit self, watermark: Watermark) -> Report {
+  proved require watermark.follows(@lane.watermark)
+  claim @lane.watermark == watermark
   claim every id: Text {
     @held(id) + copies_in(result.closed, id) == (old self).held(id)
   }

@@ -1,8 +1,6 @@
 import ./samples { minute, view }
 
-fn sign_in(at: Int) -> Report {
-  Report { sign_ins: [SignIn { user: "ann", at: minute(at) }] }
-}
+fn sign_in(at: Int) -> Report { Report { sign_ins: [SignIn.of(view("a", at, "ann"))] } }
 
 fn close(take only: View) -> Report { Report { closed: [Stretch.new(only)] } }
 

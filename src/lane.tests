@@ -36,6 +36,6 @@ test "a second person on a device begins a stretch, and each sign-in is reported
     view("a", 4, "bob"),
   ])
   expect report.summary() == "a0 a1 a2 a3 | a4"
-  expect report.sign_ins
-    == [SignIn { user: "ann", at: minute(1) }, SignIn { user: "bob", at: minute(4) }]
+  expect report.sign_ins.map(sign_in => "{sign_in.user} {sign_in.at}")
+    == ["ann {minute(1)}", "bob {minute(4)}"]
 }
