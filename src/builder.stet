@@ -15,23 +15,32 @@ pub type LaneCount = Int where 1 <= it <= 10_000
 type Partition { lane: Lane, inbox: List<View> = [] }
   claim @lane.is_settled() and every view in @inbox { not @lane.watermark.has_passed(view.at) }
 
+// `watermark` is the latest that it was given.
 pub type Builder {
   partitions: List<Partition>,
   joiner: Joiner,
-  // the latest that it was given
   pub readonly watermark: ProofOnly<Watermark> = proof_only(:start),
 }
-  claim every partition in @partitions { partition.lane.watermark == @watermark }
+  claim every partition in @partitions {
+    partition.lane.watermark == @watermark and partition.lane.gap == @joiner.gap
+  }
+  claim @joiner.watermark == @watermark and @joiner.is_settled()
+  // The joiner waits for just the signed-in stretches that are open in the lanes.
+  claim every view: View {
+    @joiner.awaited(view) == @partitions.sum(partition => partition.lane.opened(view))
+  }
 
 pub fn Builder.new(lanes: LaneCount, gap: Period) -> Builder {
   claim every id: Text { result.held(id) == 0 }
-  claim result.watermark is :start
+  claim result.watermark is :start and result.gap() == gap
 
   Builder {
     partitions: List.filled_by(lanes, _ => Partition { lane: Lane.new(gap) }),
     joiner: Joiner.new(gap),
   }
 }
+
+pub spec fn Builder.gap(self) -> Period { @joiner.gap }
 
 spec fn Partition.held(self, id: Text) -> Int { copies(@inbox, id) + @lane.held(id) }
 
@@ -40,9 +49,20 @@ pub spec fn Builder.held(self, id: Text) -> Int {
   @partitions.sum(partition => partition.held(id)) + @joiner.held(id)
 }
 
+proof fn is_empty_at_the_end(partition: Partition) {
+  require partition.lane.watermark is :end
+  claim every id: Text { partition.held(id) == 0 }
+  claim every view: View { partition.lane.opened(view) == 0 }
+}
+
 fn Partition.advance(edit self, watermark: Watermark) -> Report {
   proved require watermark.follows(@lane.watermark)
-  claim @lane.watermark == watermark
+  claim @lane.watermark == watermark and result.is_between((old @lane).watermark, watermark)
+  claim every view: View {
+    @lane.opened(view) == (old @lane).opened(view) + result.opened(view)
+  }
+
+  claim @lane.gap == (old @lane).gap
   claim every id: Text {
     @held(id) + copies_in(result.closed, id) == (old self).held(id)
   }
@@ -54,7 +74,7 @@ fn lane_of(device: Str, lanes: LaneCount) -> Int { Int(fnv.hash_32(device)) % la
 
 pub fn Builder.add(edit self, take view: View) {
   proved require not @watermark.has_passed(view.at)
-  claim @watermark == old @watermark
+  claim @watermark == old @watermark and @gap() == (old self).gap()
   claim every id: Text { @held(id) == (old self).held(id) + copies([old view], id) }
 
   index = lane_of(view.device, @partitions.size)
@@ -65,10 +85,18 @@ pub fn Builder.add(edit self, take view: View) {
 // watermark, even one with no new views, so that a quiet lane holds nothing up.
 pub fn Builder.advance(edit self, watermark: Watermark) -> List<Visit> {
   proved require watermark.follows(@watermark)
-  claim @watermark == watermark
+  claim @watermark == watermark and @gap() == (old self).gap()
 
   // No view is lost or doubled: it's either still held, or listed once in one of these visits.
   claim every id: Text { @held(id) + listings(result, id) == (old self).held(id) }
+
+  // A visit is finished only when a view within the gap of its end would be late.
+  claim every visit in result { watermark.has_passed(visit.end + @gap()) }
+
+  // Nothing is left behind at the end of the input.
+  claim if watermark is :end {
+    every id: Text { @held(id) == 0 }
+  }
 
   var reports = List.filled(@partitions.size, Report {})
   edit partitions = @partitions
@@ -77,5 +105,22 @@ pub fn Builder.advance(edit self, watermark: Watermark) -> List<Visit> {
   })
 
   @watermark = proof_only(watermark)
-  @joiner.advance(reports, watermark)
+  prove every partition in @partitions {
+    if watermark is :end {
+      (every id: Text { partition.held(id) == 0 })
+        and every view: View { partition.lane.opened(view) == 0 }
+    }
+  } by {
+    if watermark is :end { is_empty_at_the_end(partition) }
+  }
+
+  visits = @joiner.advance(reports, watermark)
+  prove if watermark is :end {
+    every id: Text { @joiner.held(id) == 0 }
+  } by {
+    prove every view: View { @joiner.awaited(view) == 0 }
+    joiner.holds_nothing_at_the_end(@joiner)
+  }
+
+  visits
 }

@@ -5,29 +5,57 @@
 // holds it open. Sign-ins and releases are taken in order of event time, whichever lane they're
 // from.
 import ./lane { Report, SignIn }
-import ./stretch { Stretch, copies_in }
+import ./stretch { Stretch, copies_in, signed_in_by }
 import ./views { Name, View, copies, is_only_user }
 import ./visit { Visit, listings }
-import ./watermark { Watermark }
+import ./watermark { Period, Watermark }
 
 // `views` are those of the stretches that no longer hold it open.
 data OpenVisit { holders: Size = 0, views: List<View> = [] }
 
+// `watermark` is how far it has got, and `holding` is the sign-ins that hold a visit open.
 pub type Joiner {
-  gap: Duration,
+  pub readonly gap: Period,
   // A stretch that another person's sign-in closed early waits here for the rest of its gap.
   closed: Heap<Stretch> = Heap(),
   open: Map<Text, OpenVisit> = Map(),  // by user
+  pub readonly watermark: ProofOnly<Watermark> = proof_only(:start),
+  holding: ProofOnly<List<View>> = proof_only([]),
 }
   // Two people who sign in never share a visit.
   claim every user, visit in @open {
     every view in visit.views { view.user is none or view.user == user }
   }
+  // A visit is open for just as long as something holds it.
+  claim every user: Name {
+    (@open.get(user)?.holders else 0) == @holding.count(view => view.user == user)
+  }
+  claim every user, visit in @open { not user.is_empty() and visit.holders > 0 }
+  claim every _, visit in @open {
+    every view in visit.views { @watermark.has_passed(view.at + @gap) }
+  }
+  claim is_heap(@closed.items(), ends_before)
 
-pub fn Joiner.new(gap: Duration) -> Joiner { Joiner { gap } }
+pub fn Joiner.new(gap: Period) -> Joiner { Joiner { gap } }
 
 pub spec fn Joiner.held(self, id: Text) -> Int {
   copies_in(@closed.items(), id) + @open.values().sum(visit => copies(visit.views, id))
+}
+
+// How many stretches that this view signed in have been announced, but haven't come yet.
+pub spec fn Joiner.awaited(self, view: View) -> Int {
+  @holding.count_of(view) - signed_in_by(@closed.items(), view)
+}
+
+// Whether it has released every stretch that it can.
+pub spec fn Joiner.is_settled(self) -> Bool {
+  every stretch in @closed.items() { not @watermark.has_passed(stretch.end() + @gap) }
+}
+
+pub proof fn holds_nothing_at_the_end(joiner: Joiner) {
+  require joiner.is_settled() and joiner.watermark is :end
+  require every view: View { joiner.awaited(view) == 0 }
+  claim every id: Text { joiner.held(id) == 0 }
 }
 
 fn ends_before(a: Stretch, b: Stretch) -> Bool { a.end() < b.end() }
@@ -35,55 +63,187 @@ fn ends_before(a: Stretch, b: Stretch) -> Bool { a.end() < b.end() }
 // Takes every lane's report for one watermark. Returns the visits that are now finished, in order
 // of their ends.
 pub fn Joiner.advance(edit self, take reports: List<Report>, watermark: Watermark) -> List<Visit> {
+  proved require watermark.follows(@watermark)
+  proved require every report in reports { report.is_between(@watermark, watermark) }
+  proved require every view: View {
+    @awaited(view) + reports.sum(report => report.opened(view)) >= 0
+  }
+
+  claim @is_settled() and @watermark == watermark and @gap == old @gap
+  claim every view: View {
+    @awaited(view) == (old self).awaited(view) + (old reports).sum(report => report.opened(view))
+  }
+
   // No view is lost or doubled.
   claim every id: Text {
     @held(id) + listings(result, id)
       == (old self).held(id) + (old reports).sum(report => copies_in(report.closed, id))
   }
 
-  var sign_ins = List<SignIn>()
-  for report in take reports {
-    sign_ins.append(report.sign_ins)
-    for stretch in take report.closed { @closed.push(stretch, ends_before) }
-  }
+  // A visit is finished only when a view within the gap of its end would be late.
+  claim every visit in result { watermark.has_passed(visit.end + @gap) }
 
   var finished = List<Visit>()
-  sign_ins.sort_by(sign_in => sign_in.at)
-  for sign_in in sign_ins {
-    @release_passed(:at(sign_in.at), edit finished)
-    @open.get_or_insert(sign_in.user, OpenVisit {}).holders += 1
-  }
-
-  @release_passed(watermark, edit finished)
+  @join(@collect(reports), watermark, edit finished)
 
   // An id can come back once the intake has forgotten it, but never with the same time.
   finished.sort_by(visit => (visit.end, visit.id[..], visit.start))
   finished
 }
 
+// Keeps the reports' stretches, and returns their sign-ins in order of event time.
+fn Joiner.collect(edit self, take reports: List<Report>) -> List<SignIn> {
+  claim identical(self, Joiner { ..old self, closed: @closed })
+  claim every j in 0..result.size {
+    every i in 0..j { result[i].at <= result[j].at }
+  }
+
+  claim every sign_in in result {
+    any report in old reports { report.sign_ins.has(sign_in) }
+  }
+
+  claim every view: View {
+    @awaited(view) + result.count(sign_in => sign_in.view == view)
+      == (old self).awaited(view) + (old reports).sum(report => report.opened(view))
+  }
+
+  claim every id: Text {
+    @held(id) == (old self).held(id) + (old reports).sum(report => copies_in(report.closed, id))
+  }
+
+  var sign_ins = List<SignIn>()
+  for at, report in take reports {
+    spec done = (old reports)[..at]
+
+    invariant every view: View {
+      @awaited(view) + sign_ins.count(sign_in => sign_in.view == view)
+        == (old self).awaited(view) + done.sum(each => each.opened(view))
+    }
+
+    invariant every id: Text {
+      @held(id) == (old self).held(id) + done.sum(each => copies_in(each.closed, id))
+    }
+
+    sign_ins.append(report.sign_ins)
+    @keep(take report.closed)
+  }
+
+  sign_ins.sort_by(sign_in => sign_in.at)
+  sign_ins
+}
+
+fn Joiner.keep(edit self, take stretches: List<Stretch>) {
+  claim identical(self, Joiner { ..old self, closed: @closed })
+  claim is_permutation(@closed.items(), (old @closed).items() + old stretches)
+
+  for at, stretch in take stretches {
+    invariant is_permutation(@closed.items(), (old @closed).items() + (old stretches)[..at])
+
+    @closed.push(stretch, ends_before)
+  }
+}
+
+// Takes the sign-ins and the releases up to the watermark, in order of event time.
+fn Joiner.join(edit self, sign_ins: [SignIn], watermark: Watermark, edit finished: List<Visit>) {
+  proved require watermark.follows(@watermark) and finished.is_empty()
+  proved require every j in 0..sign_ins.size {
+    every i in 0..j { sign_ins[i].at <= sign_ins[j].at }
+  }
+
+  proved require every sign_in in sign_ins {
+    watermark.has_passed(sign_in.at) and not @watermark.has_passed(sign_in.at)
+  }
+
+  proved require every view: View {
+    @awaited(view) + sign_ins.count(sign_in => sign_in.view == view) >= 0
+  }
+
+  claim @is_settled() and @watermark == watermark and @gap == old @gap
+  claim every view: View {
+    @awaited(view) == (old self).awaited(view) + sign_ins.count(sign_in => sign_in.view == view)
+  }
+
+  claim every id: Text { @held(id) + listings(finished, id) == (old self).held(id) }
+  claim every visit in finished { watermark.has_passed(visit.end + @gap) }
+
+  for at, sign_in in sign_ins {
+    invariant watermark.follows(@watermark) and @gap == old @gap
+    invariant every i in at..sign_ins.size { not @watermark.has_passed(sign_ins[i].at) }
+    invariant every view: View {
+      @awaited(view) == (old self).awaited(view) + sign_ins[..at].count(each => each.view == view)
+    }
+
+    invariant every id: Text { @held(id) + listings(finished, id) == (old self).held(id) }
+    invariant every visit in finished { @watermark.has_passed(visit.end + @gap) }
+
+    @release_passed(:at(sign_in.at), edit finished)
+    @hold(sign_in)
+  }
+
+  @release_passed(watermark, edit finished)
+}
+
+fn Joiner.hold(edit self, sign_in: SignIn) {
+  claim identical(self, Joiner { ..old self, open: @open, holding: @holding })
+  claim @holding == old @holding + [sign_in.view]
+  claim every id: Text { @held(id) == (old self).held(id) }
+
+  @open.get_or_insert(sign_in.user, OpenVisit {}).holders += 1
+  @holding = proof_only(@holding + [sign_in.view])
+}
+
 fn Joiner.release_passed(edit self, watermark: Watermark, edit finished: List<Visit>) {
+  proved require watermark.follows(@watermark)
+  proved require every view: View { @awaited(view) >= 0 or not watermark.has_passed(view.at) }
+  proved require every visit in finished { @watermark.has_passed(visit.end + @gap) }
+  claim @is_settled() and @watermark == watermark and @gap == old @gap
+  claim every view: View { @awaited(view) == (old self).awaited(view) }
   claim every id: Text {
     @held(id) + listings(finished, id) == (old self).held(id) + listings(old finished, id)
   }
 
+  claim every visit in finished { watermark.has_passed(visit.end + @gap) }
+
   gap = @gap
+  @watermark = proof_only(watermark)
   while watermark.pop_passed(edit @closed, ends_before, each => each.end() + gap) is some(stretch) {
+    invariant every view: View { @awaited(view) == (old self).awaited(view) }
+    invariant every id: Text {
+      @held(id) + listings(finished, id) == (old self).held(id) + listings(old finished, id)
+    }
+
+    prove if stretch.sign_in is some(view) { @awaited(view) >= 1 }
     @release(stretch, edit finished)
   }
 }
 
 // Finishes the stretch's visit, if nothing else holds it open.
 fn Joiner.release(edit self, take stretch: Stretch, edit finished: List<Visit>) {
+  proved require @watermark.has_passed(stretch.end() + @gap)
+  proved require if stretch.sign_in is some(view) { @holding.has(view) }
+  proved require every visit in finished { @watermark.has_passed(visit.end + @gap) }
+  claim identical(self, Joiner { ..old self, open: @open, holding: @holding })
+  claim every view: View {
+    @holding.count_of(view) == (old @holding).count_of(view) - signed_in_by([old stretch], view)
+  }
+
   claim every id: Text {
     @held(id) + listings(finished, id)
       == (old self).held(id) + listings(old finished, id) + copies((old stretch).views, id)
   }
 
+  claim every visit in finished { @watermark.has_passed(visit.end + @gap) }
+
   user = stretch.user else return finish(stretch.into_views(), none, edit finished)
+  @holding = proof_only(without_one(@holding, stretch.sign_in))
   var visit = @open.swap_remove(user) else panic("a stretch's sign-in comes before its release")
   visit.views.append(stretch.into_views())
   visit.holders -= 1
   if visit.holders == 0 { finish(visit.views, user, edit finished) } else { @open.put(user, visit) }
+}
+
+spec fn without_one(views: [View], view: View?) -> [View] {
+  if views.find_where(each => each == view) is some(at) { views.without(at) } else { views }
 }
 
 fn finish(take views: List<View>, user: Name?, edit finished: List<Visit>) {

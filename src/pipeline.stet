@@ -18,9 +18,15 @@ pub type Pipeline {
     @builder.held(id) + listings(@finished, id) == copies(@intake.accepted, id)
   }
   claim @intake.watermark().follows(@builder.watermark)
+  // Any view within the gap of a finished visit's end would be refused as late.
+  claim every visit in @finished { @intake.watermark().has_passed(visit.end + @builder.gap()) }
+  claim every method { @gap() == (old self).gap() }
+
+pub spec fn Pipeline.gap(self) -> Period { @builder.gap() }
 
 pub fn Pipeline.new(settings: Settings) -> Pipeline {
   claim result.intake.accepted.is_empty() and result.finished.is_empty()
+  claim result.gap() == settings.gap
 
   Pipeline {
     intake: Intake.new(settings.lateness),
@@ -47,4 +53,11 @@ pub fn Pipeline.advance(edit self) -> List<Visit> {
 }
 
 // Returns the rest of the visits, at the end of the input.
-pub fn Pipeline.finish(take self) -> List<Visit> { @builder.advance(:end) }
+pub fn Pipeline.finish(take self) -> List<Visit> {
+  // Every accepted view is now in exactly one visit.
+  claim every id: Text {
+    listings(old @finished + result, id) == copies((old @intake).accepted, id)
+  }
+
+  @builder.advance(:end)
+}
