@@ -2,7 +2,10 @@
 //
 // A view waits until the watermark has passed it, and so is grouped in order of event time. That's
 // how a delayed view bridges a gap: it takes its place before the pause is judged to be a break.
-import ./stretch { Stretch, copies_in, signed_in_by }
+part proofs/lane
+
+import ./history { History, begins_a_run, ends_a_run, lengthens_a_run, place_is_earlier, precedes }
+import ./stretch { Stretch, as_sign_in, copies_in, signed_in_by }
 import ./views { Name, View, copies }
 import ./watermark { Period, Watermark }
 
@@ -35,6 +38,14 @@ pub spec fn Report.is_between(self, earlier: Watermark, later: Watermark) -> Boo
   }
 }
 
+pub spec fn Report.announces(self, view: View) -> Bool {
+  any sign_in in @sign_ins { sign_in.view == view }
+}
+
+pub spec fn Report.has_stretches_of(self, history: History) -> Bool {
+  every stretch in @closed { history.has_stretch(stretch) }
+}
+
 // When a device's stretch closes, unless the device has been active since.
 data Timeout { device: Name, at: Moment }
 
@@ -56,6 +67,14 @@ pub type Lane {
   claim every device, stretch in @open {
     stretch.last().device == device and @placed.has(stretch.last())
   }
+  claim every view in @placed {
+    match @open.get(view.device) {
+      some(stretch) => not stretch.last().is_before(view)
+      none => @watermark.has_passed(view.at + @gap)
+        and every later in @waiting.items() { view.at + @gap < later.at }
+    }
+  }
+  claim are_runs(@open, @placed, @gap)
   claim are_timeouts(@timeouts.items(), @placed, @gap)
 
 spec fn are_timeouts(timeouts: [Timeout], placed: [View], gap: Period) -> Bool {
@@ -79,8 +98,35 @@ pub spec fn Lane.opened(self, view: View) -> Int { signed_in_by(@open.values(), 
 // Whether it holds only what a view that's still to come could change.
 pub spec fn Lane.is_settled(self) -> Bool {
   @has_timeouts()
-    and (every view in @waiting.items() { not @watermark.has_passed(view.at) })
+    and @has_none_due()
     and every _, stretch in @open { not @watermark.has_passed(stretch.end() + @gap) }
+}
+
+spec fn Lane.has_none_due(self) -> Bool {
+  every view in @waiting.items() { not @watermark.has_passed(view.at) }
+}
+
+// Whether the lane was ever given this view.
+pub spec fn Lane.has(self, view: View) -> Bool { @placed.has(view) or @waiting.items().has(view) }
+
+// Whether the lane has had every view that the history has on its devices, up to the watermark.
+pub spec fn Lane.has_all(self, history: History) -> Bool {
+  history.gap == @gap and history.has_no_ties() and every view in @placed {
+    history.views.has(view) and every other in history.views {
+      if other.device == view.device and @watermark.has_passed(other.at) { @has(other) }
+    }
+  }
+}
+
+// Whether the report is right about the history, from the `earlier` watermark to the lane's.
+pub spec fn Lane.has_reported(self, report: Report, history: History, earlier: Watermark) -> Bool {
+  report.has_stretches_of(history)
+    and (every view: View {
+      if @has(view) and history.is_sign_in(view) and @watermark.has_passed(view.at) {
+        earlier.has_passed(view.at) or report.announces(view)
+      }
+    })
+    and every view: View { @opened(view) == 0 or history.is_ongoing(view, @watermark) }
 }
 
 spec fn Lane.has_timeouts(self) -> Bool {
@@ -109,9 +155,22 @@ pub fn Lane.advance(edit self, take arrived: List<View>, watermark: Watermark) -
 
   claim result.is_between(old @watermark, watermark)
 
+  // The stretches are those of the history, however the run goes on.
+  claim every view: View {
+    @has(view) == ((old self).has(view) or (old arrived).has(view))
+  }
+
+  claim every history: History {
+    if @has_all(history) { @has_reported(result, history, old @watermark) }
+  }
+
   for at, view in take arrived {
     invariant every id: Text {
       @held(id) == (old self).held(id) + copies((old arrived)[..at], id)
+    }
+
+    invariant every each: View {
+      @has(each) == ((old self).has(each) or (old arrived)[..at].has(each))
     }
 
     @waiting.push(view, View.is_before)
@@ -124,17 +183,35 @@ pub fn Lane.advance(edit self, take arrived: List<View>, watermark: Watermark) -
       @held(id) + copies_in(report.closed, id) == (old self).held(id) + copies(old arrived, id)
     }
 
+    invariant every each: View {
+      @has(each) == ((old self).has(each) or (old arrived).has(each))
+    }
+
+    invariant is_up_to_date(report, @placed, @gap, old @watermark)
+
     @place(view, edit report)
   }
 
+  prove every history: History {
+    if @has_all(history) { begins_with(history, @placed, @gap) }
+  }
+
   @close_idle(watermark, edit report)
+  prove every history: History {
+    if @has_all(history) {
+      every view: View { @opened(view) == 0 or history.is_ongoing(view, watermark) }
+    }
+  } by {
+    prove every view: View { @opened(view) == 0 or history.is_ongoing(view, watermark) } by {
+      if @opened(view) > 0 { open_is_ongoing(history, self, view) }
+    }
+  }
+
   report
 }
 
 fn Lane.place(edit self, take view: View, edit report: Report) {
-  proved require @has_timeouts() and @watermark.has_passed(view.at)
-  proved require every earlier in @placed { not view.is_before(earlier) }
-  proved require every later in @waiting.items() { not later.is_before(view) }
+  proved require @has_timeouts() and @is_next(view)
   claim @has_timeouts() and @placed == old @placed + [old view]
   claim every id: Text {
     @held(id) + copies_in(report.closed, id)
@@ -149,25 +226,58 @@ fn Lane.place(edit self, take view: View, edit report: Report) {
     (old report).sign_ins.has(sign_in) or sign_in.view == old view
   }
 
-  if @open.get(view.device) is some(stretch) and not stretch.continues_with(view, @gap) {
-    @close(view.device, edit report)
-  }
-
-  if view.user is not none and @open.get(view.device)?.user is none {
-    report.sign_ins.push(SignIn.of(view))
+  claim every earlier: Watermark {
+    if is_up_to_date(old report, old @placed, @gap, earlier) {
+      is_up_to_date(report, @placed, @gap, earlier)
+    }
   }
 
   @placed = proof_only(@placed + [view])
   @timeouts.push_back(Timeout { device: view.device, at: view.at + @gap })
-  if edit @open.get(view.device) is some(stretch) {
+  group(edit @open, view, @gap, edit report)
+  proof places_rightly(old self, old view, @open, old report, report)
+}
+
+// Adds the view to its device's stretch, or begins another with it.
+fn group(edit open: Map<Text, Stretch>, take view: View, gap: Period, edit report: Report) {
+  proved require if open.get(view.device) is some(stretch) { stretch.end() <= view.at }
+  claim is_grouped(old open, old view, gap, open)
+  claim is_reported((old open).get((old view).device), old view, gap, old report, report)
+  claim every id: Text {
+    copies_in(open.values(), id) + copies_in(report.closed, id)
+      == copies_in((old open).values(), id)
+        + copies_in((old report).closed, id)
+        + copies([old view], id)
+  }
+
+  claim every each: View {
+    signed_in_by(open.values(), each) - report.opened(each)
+      == signed_in_by((old open).values(), each) - (old report).opened(each)
+  }
+
+  if open.get(view.device) is some(stretch) and not stretch.continues_with(view, gap) {
+    close(edit open, view.device, edit report)
+  }
+
+  if view.user is not none and open.get(view.device)?.user is none {
+    report.sign_ins.push(SignIn.of(view))
+  }
+
+  if edit open.get(view.device) is some(stretch) {
     stretch.add(view)
   } else {
-    @open.put(view.device, Stretch.new(view))
+    open.put(view.device, Stretch.new(view))
   }
 }
 
 fn Lane.close_idle(edit self, watermark: Watermark, edit report: Report) {
-  proved require @has_timeouts()
+  proved require @has_timeouts() and @has_none_due() and watermark == @watermark
+  claim every history: History {
+    if @has_all(history) and (old report).has_stretches_of(history) {
+      report.has_stretches_of(history)
+    }
+  }
+
   claim @has_timeouts()
     and every _, stretch in @open { not watermark.has_passed(stretch.end() + @gap) }
   claim every id: Text {
@@ -182,11 +292,17 @@ fn Lane.close_idle(edit self, watermark: Watermark, edit report: Report) {
   while @timeouts.first() is some(next) and watermark.has_passed(next.at) {
     timeout = @timeouts.pop_front() else panic("there is a first timeout")
     if @open.get(timeout.device) is some(stretch) and watermark.has_passed(stretch.end() + @gap) {
-      @close(timeout.device, edit report)
+      prove every history: History {
+        if @has_all(history) { history.has_stretch(stretch) }
+      } by {
+        times_out_rightly(history, self, timeout.device)
+      }
+
+      close(edit @open, timeout.device, edit report)
     }
   }
 }
 
-fn Lane.close(edit self, device: Str, edit report: Report) {
-  report.closed.push(@open.swap_remove(device) else panic("the device has an open stretch"))
+fn close(edit open: Map<Text, Stretch>, device: Str, edit report: Report) {
+  report.closed.push(open.swap_remove(device) else panic("the device has an open stretch"))
 }
