@@ -4,6 +4,7 @@ part proofs/history
 
 import ./stretch { Stretch, as_sign_in }
 import ./views { Name, View }
+import ./visit { Visit }
 import ./watermark { Period, Watermark }
 
 // Every view that a run accepts, from its start to its end, in any order.
@@ -66,32 +67,50 @@ pub spec fn History.is_same_stretch(self, a: View, b: View) -> Bool {
   @place(a).first == @place(b).first
 }
 
-// Whether these are a stretch's views, from its first as far as `stretch.last()`.
-pub spec fn History.has_run(self, stretch: Stretch) -> Bool {
-  opaque
-  last = stretch.last()
-  @place(last).sign_in == stretch.sign_in
-    and (every view in stretch.views {
-      @views.has(view) and (@place(view).sign_in is none or @place(view).sign_in == stretch.sign_in)
-    })
-    and every view in @views {
-      stretch.views.has(view) == (@is_same_stretch(view, last) and not last.is_before(view))
-    }
+pub spec fn History.is_signed_in(self, view: View, user: Name) -> Bool {
+  @place(view).sign_in?.user == user
 }
 
-// Whether these are all of a stretch's views.
-pub spec fn History.has_stretch(self, stretch: Stretch) -> Bool {
-  opaque
-  @has_run(stretch) and every view in @views {
-    not @is_same_stretch(view, stretch.last()) or stretch.views.has(view)
-  }
-}
-
-// Whether this view signed in a stretch that's still open at the watermark.
-pub spec fn History.is_ongoing(self, sign_in: View, watermark: Watermark) -> Bool {
+// Whether the user has a signed-in view, on any device, within the gap before this time.
+pub spec fn History.is_active(self, user: Name, time: Moment) -> Bool {
   any view in @views {
-    @place(view).sign_in == sign_in and not watermark.has_passed(view.at + @gap)
+    @is_signed_in(view, user) and view.at < time <= view.at + @gap
   }
 }
 
-pub spec fn History.is_sign_in(self, view: View) -> Bool { @place(view).sign_in == view }
+pub spec fn History.stays_active(self, user: Name, from: Moment, to: Moment) -> Bool {
+  every time: Moment { @is_active(user, time) or not from < time <= to }
+}
+
+// Whether both views name one user, who never pauses for more than the gap between them.
+pub spec fn History.are_joined(self, a: View, b: View) -> Bool {
+  a.user is some(user) and b.user == user and @stays_active(user, min(a.at, b.at), max(a.at, b.at))
+}
+
+// Two views share a visit if they share a stretch, or if their stretches have views that are
+// joined.
+pub spec fn History.is_same_visit(self, a: View, b: View) -> Bool {
+  opaque
+  @is_same_stretch(a, b) or any near_a in @views {
+    any near_b in @views {
+      @is_same_stretch(a, near_a) and @is_same_stretch(b, near_b) and @are_joined(near_a, near_b)
+    }
+  }
+}
+
+// Whether these are all the views of one visit, and no others.
+pub spec fn History.is_visit(self, views: [View]) -> Bool {
+  opaque
+  every view in views {
+    @views.has(view) and every other in @views { views.has(other) == @is_same_visit(view, other) }
+  }
+}
+
+pub spec fn History.has_visit(self, visit: Visit) -> Bool {
+  opaque
+  any views: List<View> { @is_visit(views) and visit.sums_up(views) }
+}
+
+pub spec fn History.has_visits(self, visits: [Visit]) -> Bool {
+  every visit in visits { @has_visit(visit) }
+}

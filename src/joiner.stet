@@ -4,22 +4,29 @@
 // sign-in until the gap after its last view has passed, and the visit is finished when nothing
 // holds it open. Sign-ins and releases are taken in order of event time, whichever lane they're
 // from.
+part proofs/joiner
+
+import ./history {
+  History, active_from_sign_in, anonymous_is_a_visit, completes, gathers, place_is_earlier,
+}
 import ./lane { Report, SignIn }
 import ./stretch { Stretch, copies_in, signed_in_by }
 import ./views { Name, View, copies, is_only_user }
 import ./visit { Visit, listings }
 import ./watermark { Period, Watermark }
 
-// `views` are those of the stretches that no longer hold it open.
-data OpenVisit { holders: Size = 0, views: List<View> = [] }
+// `views` are those of the stretches that no longer hold it open, and `since` is its first sign-in.
+data OpenVisit { holders: Size = 0, views: List<View> = [], since: ProofOnly<Moment> }
 
-// `watermark` is how far it has got, and `holding` is the sign-ins that hold a visit open.
+// `watermark` is how far it has got. `announced` is all the sign-ins that it has taken, and
+// `holding` is those that still hold a visit open.
 pub type Joiner {
   pub readonly gap: Period,
   // A stretch that another person's sign-in closed early waits here for the rest of its gap.
   closed: Heap<Stretch> = Heap(),
   open: Map<Text, OpenVisit> = Map(),  // by user
   pub readonly watermark: ProofOnly<Watermark> = proof_only(:start),
+  announced: ProofOnly<List<View>> = proof_only([]),
   holding: ProofOnly<List<View>> = proof_only([]),
 }
   // Two people who sign in never share a visit.
@@ -32,11 +39,16 @@ pub type Joiner {
   }
   claim every user, visit in @open { not user.is_empty() and visit.holders > 0 }
   claim every _, visit in @open {
-    every view in visit.views { @watermark.has_passed(view.at + @gap) }
+    @watermark.follows(:at(visit.since))
+      and every view in visit.views { @watermark.has_passed(view.at + @gap) }
   }
   claim is_heap(@closed.items(), ends_before)
 
-pub fn Joiner.new(gap: Period) -> Joiner { Joiner { gap } }
+pub fn Joiner.new(gap: Period) -> Joiner {
+  claim every history: History { result.agrees_with(history) or history.gap != gap }
+
+  Joiner { gap }
+}
 
 pub spec fn Joiner.held(self, id: Text) -> Int {
   copies_in(@closed.items(), id) + @open.values().sum(visit => copies(visit.views, id))
@@ -52,10 +64,28 @@ pub spec fn Joiner.is_settled(self) -> Bool {
   every stretch in @closed.items() { not @watermark.has_passed(stretch.end() + @gap) }
 }
 
-pub proof fn holds_nothing_at_the_end(joiner: Joiner) {
-  require joiner.is_settled() and joiner.watermark is :end
-  require every view: View { joiner.awaited(view) == 0 }
-  claim every id: Text { joiner.held(id) == 0 }
+// Whether all that it holds and has finished is right for the history, up to its watermark.
+pub spec fn Joiner.agrees_with(self, history: History) -> Bool {
+  @fits(history) and @has_heard_all(history, @watermark)
+}
+
+// Whether the stretches that it waits for are still open in the history.
+pub spec fn Joiner.awaits_rightly(self, history: History, watermark: Watermark) -> Bool {
+  every view: View { @awaited(view) <= 0 or history.is_ongoing(view, watermark) }
+}
+
+// Whether the reports are right for the history, from the joiner's watermark to this one.
+pub spec fn Joiner.is_told_all(
+  self,
+  reports: [Report],
+  history: History,
+  watermark: Watermark,
+) -> Bool {
+  (every report in reports { report.has_stretches_of(history) }) and every view in history.views {
+    if history.is_sign_in(view) and watermark.has_passed(view.at) {
+      @watermark.has_passed(view.at) or any report in reports { report.announces(view) }
+    }
+  }
 }
 
 fn ends_before(a: Stretch, b: Stretch) -> Bool { a.end() < b.end() }
@@ -82,6 +112,15 @@ pub fn Joiner.advance(edit self, take reports: List<Report>, watermark: Watermar
 
   // A visit is finished only when a view within the gap of its end would be late.
   claim every visit in result { watermark.has_passed(visit.end + @gap) }
+
+  // The visits are those of the history, however the run goes on.
+  claim every history: History {
+    if (old self).agrees_with(history)
+        and (old self).is_told_all(old reports, history, watermark)
+        and @awaits_rightly(history, watermark) {
+      @agrees_with(history) and history.has_visits(result)
+    }
+  }
 
   var finished = List<Visit>()
   @join(@collect(reports), watermark, edit finished)
@@ -111,6 +150,17 @@ fn Joiner.collect(edit self, take reports: List<Report>) -> List<SignIn> {
     @held(id) == (old self).held(id) + (old reports).sum(report => copies_in(report.closed, id))
   }
 
+  claim every report in old reports {
+    every sign_in in report.sign_ins { result.has(sign_in) }
+  }
+
+  claim every history: History {
+    if (old self).fits(history)
+        and every report in old reports { report.has_stretches_of(history) } {
+      @fits(history)
+    }
+  }
+
   var sign_ins = List<SignIn>()
   for at, report in take reports {
     spec done = (old reports)[..at]
@@ -122,6 +172,14 @@ fn Joiner.collect(edit self, take reports: List<Report>) -> List<SignIn> {
 
     invariant every id: Text {
       @held(id) == (old self).held(id) + done.sum(each => copies_in(each.closed, id))
+    }
+
+    invariant every each in done {
+      every sign_in in each.sign_ins { sign_ins.has(sign_in) }
+    }
+
+    invariant every stretch in @closed.items() {
+      (old @closed).items().has(stretch) or any each in done { each.closed.has(stretch) }
     }
 
     sign_ins.append(report.sign_ins)
@@ -166,6 +224,12 @@ fn Joiner.join(edit self, sign_ins: [SignIn], watermark: Watermark, edit finishe
   claim every id: Text { @held(id) + listings(finished, id) == (old self).held(id) }
   claim every visit in finished { watermark.has_passed(visit.end + @gap) }
 
+  claim every history: History {
+    if (old self).can_join(sign_ins, history, watermark) {
+      @agrees_with(history) and history.has_visits(finished)
+    }
+  }
+
   for at, sign_in in sign_ins {
     invariant watermark.follows(@watermark) and @gap == old @gap
     invariant every i in at..sign_ins.size { not @watermark.has_passed(sign_ins[i].at) }
@@ -176,20 +240,59 @@ fn Joiner.join(edit self, sign_ins: [SignIn], watermark: Watermark, edit finishe
     invariant every id: Text { @held(id) + listings(finished, id) == (old self).held(id) }
     invariant every visit in finished { @watermark.has_passed(visit.end + @gap) }
 
+    invariant every view in old @announced { @announced.has(view) }
+    invariant every i in 0..at { @announced.has(sign_ins[i].view) }
+    invariant every history: History {
+      if (old self).can_join(sign_ins, history, watermark) {
+        @fits(history) and history.has_visits(finished)
+      }
+    }
+
+    prove every history: History {
+      if (old self).can_join(sign_ins, history, watermark) {
+        @has_heard_all(history, :at(sign_in.at)) and @awaits_rightly(history, :at(sign_in.at))
+      }
+    }
+
     @release_passed(:at(sign_in.at), edit finished)
     @hold(sign_in)
+  }
+
+  prove every history: History {
+    if (old self).can_join(sign_ins, history, watermark) { @has_heard_all(history, watermark) }
   }
 
   @release_passed(watermark, edit finished)
 }
 
 fn Joiner.hold(edit self, sign_in: SignIn) {
-  claim identical(self, Joiner { ..old self, open: @open, holding: @holding })
-  claim @holding == old @holding + [sign_in.view]
+  proved require @is_settled() and @watermark == :at(sign_in.at)
+  claim identical(self, Joiner {
+    ..old self,
+    open: @open,
+    announced: @announced,
+    holding: @holding,
+  })
+
+  claim @holding == old @holding + [sign_in.view] and @announced == old @announced + [sign_in.view]
+  claim every history: History {
+    if (old self).fits(history) and (old self).awaits_rightly(history, @watermark) {
+      @fits(history)
+    }
+  }
+
   claim every id: Text { @held(id) == (old self).held(id) }
 
-  @open.get_or_insert(sign_in.user, OpenVisit {}).holders += 1
+  @open.get_or_insert(sign_in.user, OpenVisit { since: proof_only(sign_in.at) }).holders += 1
+  @announced = proof_only(@announced + [sign_in.view])
   @holding = proof_only(@holding + [sign_in.view])
+  prove every history: History {
+    if (old self).fits(history) and (old self).awaits_rightly(history, @watermark) {
+      @fits(history)
+    }
+  } by {
+    holds_rightly(history, old self, sign_in, self)
+  }
 }
 
 fn Joiner.release_passed(edit self, watermark: Watermark, edit finished: List<Visit>) {
@@ -204,12 +307,25 @@ fn Joiner.release_passed(edit self, watermark: Watermark, edit finished: List<Vi
 
   claim every visit in finished { watermark.has_passed(visit.end + @gap) }
 
+  claim @announced == old @announced
+  claim every history: History {
+    if (old self).is_ready(history, watermark, old finished) {
+      @is_ready(history, watermark, finished)
+    }
+  }
+
   gap = @gap
   @watermark = proof_only(watermark)
   while watermark.pop_passed(edit @closed, ends_before, each => each.end() + gap) is some(stretch) {
     invariant every view: View { @awaited(view) == (old self).awaited(view) }
     invariant every id: Text {
       @held(id) + listings(finished, id) == (old self).held(id) + listings(old finished, id)
+    }
+
+    invariant every history: History {
+      if (old self).is_ready(history, watermark, old finished) {
+        @is_ready(history, watermark, finished)
+      }
     }
 
     prove if stretch.sign_in is some(view) { @awaited(view) >= 1 }
@@ -234,12 +350,32 @@ fn Joiner.release(edit self, take stretch: Stretch, edit finished: List<Visit>) 
 
   claim every visit in finished { @watermark.has_passed(visit.end + @gap) }
 
+  claim every history: History {
+    if (old self).is_ready(history, @watermark, old finished) and history.has_stretch(old stretch) {
+      @is_ready(history, @watermark, finished)
+    }
+  }
+
+  prove every history: History {
+    if history.has_stretch(stretch) and stretch.user is none { history.is_visit(stretch.views) }
+  } by {
+    anonymous_is_a_visit(history, stretch)
+  }
+
   user = stretch.user else return finish(stretch.into_views(), none, edit finished)
   @holding = proof_only(without_one(@holding, stretch.sign_in))
   var visit = @open.swap_remove(user) else panic("a stretch's sign-in comes before its release")
   visit.views.append(stretch.into_views())
   visit.holders -= 1
   if visit.holders == 0 { finish(visit.views, user, edit finished) } else { @open.put(user, visit) }
+  prove every history: History {
+    if (old self).agrees_with(history) and history.has_stretch(old stretch) {
+      @fits(history)
+        and (@open.has(user) or history.is_visit((old @open)[user].views + (old stretch).views))
+    }
+  } by {
+    releases_rightly(history, old self, old stretch, user, self)
+  }
 }
 
 spec fn without_one(views: [View], view: View?) -> [View] {
@@ -251,6 +387,12 @@ fn finish(take views: List<View>, user: Name?, edit finished: List<Visit>) {
   proved require is_only_user(user, views)
   claim every id: Text {
     listings(finished, id) == listings(old finished, id) + copies(old views, id)
+  }
+
+  claim every history: History {
+    if history.has_visits(old finished) and history.is_visit(old views) {
+      history.has_visits(finished)
+    }
   }
 
   finished.push(Visit.new(views, user))
