@@ -1,7 +1,10 @@
 // Spreads views across lanes by device, runs the lanes in parallel, and joins what they report.
+part proofs/builder
+
 import fnv
 import parallel
-import ./joiner { Joiner }
+import ./history { History }
+import ./joiner { Joiner, holds_nothing_at_the_end }
 import ./lane { Lane, Report }
 import ./stretch { copies_in }
 import ./views { View, copies }
@@ -15,10 +18,11 @@ pub type LaneCount = Int where 1 <= it <= 10_000
 type Partition { lane: Lane, inbox: List<View> = [] }
   claim @lane.is_settled() and every view in @inbox { not @lane.watermark.has_passed(view.at) }
 
-// `watermark` is the latest that it was given.
+// `added` is all the views that it has been given, and `watermark` is the latest.
 pub type Builder {
   partitions: List<Partition>,
   joiner: Joiner,
+  pub readonly added: ProofOnly<List<View>> = proof_only([]),
   pub readonly watermark: ProofOnly<Watermark> = proof_only(:start),
 }
   claim every partition in @partitions {
@@ -29,10 +33,17 @@ pub type Builder {
   claim every view: View {
     @joiner.awaited(view) == @partitions.sum(partition => partition.lane.opened(view))
   }
+  // Each device's views all go to one lane.
+  claim are_spread(@added, @partitions)
+  claim every history: History {
+    if history.gap == @joiner.gap and history.extends(@added, @watermark) {
+      @joiner.agrees_with(history)
+    }
+  }
 
 pub fn Builder.new(lanes: LaneCount, gap: Period) -> Builder {
   claim every id: Text { result.held(id) == 0 }
-  claim result.watermark is :start and result.gap() == gap
+  claim result.added.is_empty() and result.watermark is :start and result.gap() == gap
 
   Builder {
     partitions: List.filled_by(lanes, _ => Partition { lane: Lane.new(gap) }),
@@ -49,20 +60,13 @@ pub spec fn Builder.held(self, id: Text) -> Int {
   @partitions.sum(partition => partition.held(id)) + @joiner.held(id)
 }
 
-proof fn is_empty_at_the_end(partition: Partition) {
-  require partition.lane.watermark is :end
-  claim every id: Text { partition.held(id) == 0 }
-  claim every view: View { partition.lane.opened(view) == 0 }
-}
-
 fn Partition.advance(edit self, watermark: Watermark) -> Report {
   proved require watermark.follows(@lane.watermark)
-  claim @lane.watermark == watermark and result.is_between((old @lane).watermark, watermark)
+  claim has_advanced(old self, self, result, watermark)
   claim every view: View {
     @lane.opened(view) == (old @lane).opened(view) + result.opened(view)
   }
 
-  claim @lane.gap == (old @lane).gap
   claim every id: Text {
     @held(id) + copies_in(result.closed, id) == (old self).held(id)
   }
@@ -77,7 +81,10 @@ pub fn Builder.add(edit self, take view: View) {
   claim @watermark == old @watermark and @gap() == (old self).gap()
   claim every id: Text { @held(id) == (old self).held(id) + copies([old view], id) }
 
+  claim @added == old @added + [old view]
+
   index = lane_of(view.device, @partitions.size)
+  @added = proof_only(@added + [view])
   @partitions[index].inbox.push(view)
 }
 
@@ -93,34 +100,65 @@ pub fn Builder.advance(edit self, watermark: Watermark) -> List<Visit> {
   // A visit is finished only when a view within the gap of its end would be late.
   claim every visit in result { watermark.has_passed(visit.end + @gap()) }
 
+  // The visits are those of the whole input, whatever views are still to come.
+  claim @added == old @added
+  claim every history: History {
+    if history.gap == @gap() and history.extends(@added, watermark) { history.has_visits(result) }
+  }
+
   // Nothing is left behind at the end of the input.
   claim if watermark is :end {
     every id: Text { @held(id) == 0 }
   }
 
-  var reports = List.filled(@partitions.size, Report {})
-  edit partitions = @partitions
-  parallel.each_index(reports.size, index => {
-    reports[index] = partitions[index].advance(watermark)
-  })
-
+  reports = advance_all(edit @partitions, watermark, @watermark)
   @watermark = proof_only(watermark)
-  prove every partition in @partitions {
-    if watermark is :end {
-      (every id: Text { partition.held(id) == 0 })
-        and every view: View { partition.lane.opened(view) == 0 }
+  prove every history: History {
+    if history.gap == @joiner.gap and history.extends(@added, watermark) {
+      @joiner.is_told_all(reports, history, watermark)
+        and are_ongoing(@partitions, history, watermark)
     }
   } by {
-    if watermark is :end { is_empty_at_the_end(partition) }
+    lanes_tell_all(history, @added, @partitions, reports, @joiner, watermark)
   }
 
   visits = @joiner.advance(reports, watermark)
   prove if watermark is :end {
-    every id: Text { @joiner.held(id) == 0 }
+    every id: Text { @held(id) == 0 }
   } by {
-    prove every view: View { @joiner.awaited(view) == 0 }
-    joiner.holds_nothing_at_the_end(@joiner)
+    is_empty_at_the_end(@partitions, @joiner)
   }
 
   visits
+}
+
+fn advance_all(
+  edit partitions: List<Partition>,
+  watermark: Watermark,
+  earlier: ProofOnly<Watermark>,
+) -> List<Report> {
+  proved require watermark.follows(earlier)
+    and every partition in partitions { partition.lane.watermark == earlier }
+  claim result.size == partitions.size and partitions.size == old partitions.size
+  claim every i in 0..partitions.size {
+    has_advanced((old partitions)[i], partitions[i], result[i], watermark)
+  }
+
+  claim every view: View {
+    partitions.sum(each => each.lane.opened(view))
+      == (old partitions).sum(each => each.lane.opened(view))
+        + result.sum(report => report.opened(view))
+  }
+
+  claim every id: Text {
+    partitions.sum(each => each.held(id)) + result.sum(report => copies_in(report.closed, id))
+      == (old partitions).sum(each => each.held(id))
+  }
+
+  var reports = List.filled(partitions.size, Report {})
+  parallel.each_index(reports.size, index => {
+    reports[index] = partitions[index].advance(watermark)
+  })
+
+  reports
 }

@@ -17,7 +17,7 @@ data Receipt { at: Moment, id: Text }
 fn Receipt.is_before(self, other: Receipt) -> Bool { @at < other.at }
 
 pub type Intake {
-  lateness: Duration,
+  pub readonly lateness: Duration,
   newest: Moment? = none,
   // An id is forgotten once a second copy of its view would be late anyway.
   recent_ids: Set<Text> = Set(),
@@ -27,6 +27,7 @@ pub type Intake {
   // No view is accepted twice, however long after the first copy the second comes.
   claim are_distinct(@accepted)
   claim every view in @accepted { @newest is some(newest) and view.at <= newest }
+  claim @newest is none or any view in @accepted { view.at == @newest }
   // An id is remembered for just as long as its view is within the lateness.
   claim is_heap(@receipts.items(), Receipt.is_before)
   claim every id: Text {
@@ -58,8 +59,15 @@ fn watermark_of(newest: Moment?, lateness: Duration) -> Watermark {
 }
 
 // Whether a view with this id was accepted, and is still within the lateness.
-pub spec fn Intake.remembers(self, id: Text) -> Bool {
+spec fn Intake.remembers(self, id: Text) -> Bool {
   any view in @accepted { view.id == id and not @watermark().has_passed(view.at) }
+}
+
+// Whether the view is new, within the allowed lateness, and not from the future.
+pub spec fn Intake.should_accept(self, view: View, now: Moment) -> Bool {
+  not @remembers(view.id)
+    and view.at <= now + 1m
+    and every earlier in @accepted { view.at >= earlier.at - @lateness }
 }
 
 fn Intake.refusal(self, view: View, now: Moment) -> Refusal? {
@@ -71,9 +79,7 @@ fn Intake.refusal(self, view: View, now: Moment) -> Refusal? {
 
 // Fails with a Refusal unless the view is accepted.
 pub fn Intake.admit(edit self, view: View, now: Moment) {
-  // A view is accepted just if it's new, within the allowed lateness and not from the future.
-  spec is_on_time = not (old @newest is some(newest) and view.at < newest - (old @lateness))
-  claim succeeds == (is_on_time and view.at <= now + 1m and not (old self).remembers(view.id))
+  claim succeeds == (old self).should_accept(view, now)
   claim @accepted == if succeeds { old @accepted + [view] } else { old @accepted }
 
   // What's settled stays settled, and no view gets in there.

@@ -1,5 +1,6 @@
 // The intake and the builder together: views go in, and finished visits come out.
 import ./builder { Builder, LaneCount }
+import ./history { History }
 import ./intake { Intake }
 import ./views { View, copies }
 import ./visit { Visit, listings }
@@ -20,13 +21,22 @@ pub type Pipeline {
   claim @intake.watermark().follows(@builder.watermark)
   // Any view within the gap of a finished visit's end would be refused as late.
   claim every visit in @finished { @intake.watermark().has_passed(visit.end + @builder.gap()) }
-  claim every method { @gap() == (old self).gap() }
+  // A finished visit is one of the whole input's, whatever views are still to come.
+  claim @builder.added == @intake.accepted
+  claim every history: History {
+    if history.gap == @builder.gap() and history.extends(@intake.accepted, @intake.watermark()) {
+      history.has_visits(@finished)
+    }
+  }
+  claim every method {
+    @gap() == (old self).gap() and @intake.lateness == (old @intake).lateness
+  }
 
 pub spec fn Pipeline.gap(self) -> Period { @builder.gap() }
 
 pub fn Pipeline.new(settings: Settings) -> Pipeline {
   claim result.intake.accepted.is_empty() and result.finished.is_empty()
-  claim result.gap() == settings.gap
+  claim result.gap() == settings.gap and result.intake.lateness == settings.lateness
 
   Pipeline {
     intake: Intake.new(settings.lateness),
@@ -37,6 +47,7 @@ pub fn Pipeline.new(settings: Settings) -> Pipeline {
 // Fails with a Refusal unless the view is accepted.
 pub fn Pipeline.add(edit self, take view: View, now: Moment) {
   claim @intake.accepted == (old @intake).accepted + if succeeds { [old view] } else { [] }
+  claim succeeds == (old @intake).should_accept(old view, now)
   claim @finished == old @finished
 
   @intake.admit(view, now)
@@ -58,6 +69,18 @@ pub fn Pipeline.finish(take self) -> List<Visit> {
   claim every id: Text {
     listings(old @finished + result, id) == copies((old @intake).accepted, id)
   }
+
+  // The visits follow from which views were accepted. Their order, the batches and the number of
+  // lanes play no part.
+  spec accepted = (old @intake).accepted
+  claim every history: History {
+    if history.gap == (old self).gap()
+        and every view: View { history.views.has(view) == accepted.has(view) } {
+      history.has_visits(old @finished + result)
+    }
+  }
+
+  claim History { views: accepted, gap: (old self).gap() }.has_visits(old @finished + result)
 
   @builder.advance(:end)
 }
