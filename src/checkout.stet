@@ -88,6 +88,18 @@ spec fn misses_nothing(steps: [Reached], views: [View]) -> Bool {
   }
 }
 
+// The rule leaves no choice, whatever order the views are in.
+pub proof fn progress_is_decided(a: [Reached], of_a: [View], b: [Reached], of_b: [View]) {
+  require is_progress(a, of_a) and is_progress(b, of_b)
+  require every view: View { of_a.has(view) == of_b.has(view) }
+  claim a == b
+
+  prove a.get(0) == b.get(0)
+  prove a.get(1) == b.get(1)
+  prove a.get(2) == b.get(2)
+  prove a.get(3) == b.get(3)
+}
+
 // The views may be in any order.
 pub fn progress(views: [View]) -> List<Reached> {
   claim is_progress(result, views)

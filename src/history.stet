@@ -4,7 +4,7 @@ part proofs/history
 
 import ./stretch { Stretch, as_sign_in }
 import ./views { Name, View }
-import ./visit { Visit }
+import ./visit { Visit, summary_is_decided }
 import ./watermark { Period, Watermark }
 
 // Every view that a run accepts, from its start to its end, in any order.
@@ -113,4 +113,27 @@ pub spec fn History.has_visit(self, visit: Visit) -> Bool {
 
 pub spec fn History.has_visits(self, visits: [Visit]) -> Bool {
   every visit in visits { @has_visit(visit) }
+}
+
+// A history leaves no choice. If two runs of it each put a view in a visit, the two visits list the
+// same views and say the same of them.
+pub proof fn visits_are_decided(history: History, a: Visit, b: Visit, id: Text) {
+  require every x in history.views {
+    every y in history.views { x.id != y.id or x == y }
+  }
+
+  require history.has_visit(a) and history.has_visit(b) and a.views.has(id) and b.views.has(id)
+  claim a.is_like(b)
+
+  prove every of_a: List<View> {
+    every of_b: List<View> {
+      if history.is_visit(of_a) and a.sums_up(of_a) and history.is_visit(of_b) and b.sums_up(of_b) {
+        a.is_like(b)
+      }
+    }
+  } by {
+    prove (any view in of_a { view.id == id }) and any view in of_b { view.id == id }
+    prove every view: View { of_a.has(view) == of_b.has(view) }
+    summary_is_decided(a, of_a, b, of_b)
+  }
 }

@@ -41,6 +41,25 @@ spec fn Visit.begins_with(self, first: View) -> Bool {
   @id == first.id and @start == first.at and @source == source_of(first)
 }
 
+// Whether the two are the same, apart from their devices and the order in which they list views.
+pub spec fn Visit.is_like(self, other: Visit) -> Bool {
+  self == Visit { ..other, devices: @devices, views: @views }
+    and every id: Text { @views.has(id) == other.views.has(id) }
+}
+
+pub proof fn summary_is_decided(a: Visit, of_a: [View], b: Visit, of_b: [View]) {
+  require a.sums_up(of_a)
+    and b.sums_up(of_b)
+    and every view: View { of_a.has(view) == of_b.has(view) }
+  require every x in of_a {
+    every y in of_a { x.id != y.id or x == y }
+  }
+
+  claim a.is_like(b)
+
+  checkout.progress_is_decided(a.checkout, of_a, b.checkout, of_b)
+}
+
 // The views may be in any order.
 pub fn Visit.new(take views: List<View>, user: Name?) -> Visit {
   require views.size > 0
