@@ -39,6 +39,13 @@ Generate is cli.Cli
 Build is cli.Cli { file as "FILE" }
 
 fn build(options: Build) -> u8 {
+  // The exit code never hides a failure of the store or the input, or a refused line.
+  claim every worker.run returned outcome {
+    (outcome.store_error is none or result == 3)
+      and (outcome.read_error is none or result >= 2)
+      and (outcome.tally.refused == 0 or result >= 1)
+  }
+
   var store = Store.create(options.store.path(), options.store_delay) catch e {
     return io.report(exit_write_failed, "visits: can't start a new store: {e}")
   }

@@ -11,6 +11,10 @@ const max_attempts = 8
 // `count` is the number of visits that are safely stored.
 pub unique type Store { log: io.Appender, delay: Duration, pub readonly count: Size = 0 }
 
+spec fn lines_of(visits: [Visit]) -> [u8] {
+  visits.flat_map(visit => "{json.encode(visit)}\n".bytes)
+}
+
 // Each write takes an extra `delay`. Fails if another run has the file, or if there's anything in
 // it, since adding to an earlier run's visits could count a view twice.
 pub fn Store.create(path: Path, delay: Duration) -> Store {
@@ -22,6 +26,13 @@ pub fn Store.create(path: Path, delay: Duration) -> Store {
 
 // The visits survive a power cut once this returns.
 pub fn Store.save(edit self, visits: [Visit]) {
+  claim before Store.write(_, lines) {
+    lines.bytes == lines_of(visits) and not Store.write returned _
+  }
+
+  claim if succeeds { Store.write returned _ }
+  claim @count == old @count + if succeeds { visits.size } else { 0 }
+
   var lines = ""
   for visit in visits { lines.add("{json.encode(visit)}\n") }
 
@@ -30,6 +41,15 @@ pub fn Store.save(edit self, visits: [Visit]) {
 }
 
 fn Store.write(edit self, lines: Str) {
+  // The lines go straight after what was last synced, and are synced themselves.
+  claim if succeeds {
+    @log.added.ends_with(lines)
+      and @log.size == (old @log.synced_size) + lines.size
+      and @log.synced_size == @log.size
+  }
+
+  claim @count == old @count
+
   if @delay > 0s and tasks.sleep(@delay) is not :woke { fail @log.file.error(:canceled) }
 
   // Whatever a failed attempt left would be a second copy.

@@ -83,6 +83,15 @@ fn build_visits(
   visits: fn(take queue.Request<Visit>) -> queue.Response<Visit>,
   settings: Settings,
 ) -> Tally {
+  // Each finished visit is passed on once, and the last ones are too unless the store gave up.
+  claim after Pipeline.advance returned finished { put_all(_, finished) called }
+  claim after Pipeline.finish returned finished { put_all(_, finished) called }
+  claim put_all.calls.size == Pipeline.advance.calls.size + Pipeline.finish.calls.size
+  claim Pipeline.finish called or put_all returned false
+
+  // A view that the intake refuses is reported.
+  claim after Pipeline.add failed _ { Tally.refuse called }
+
   var pipeline = Pipeline.new(settings), tally = Tally {}, line_number = 0
   while queue.pop_many(blocks, max_waiting_blocks) is :ok(batch) {
     now = Clock.now()
@@ -131,6 +140,10 @@ fn put_all(
   visits: fn(take queue.Request<Visit>) -> queue.Response<Visit>,
   take finished: List<Visit>,
 ) -> Bool {
+  claim before queue.put<Visit>(_, visit) { (old finished).get(queue.put.calls.size) == visit }
+  claim if result { queue.put.calls.size == old finished.size }
+  claim result == not queue.put returned false
+
   for visit in take finished {
     if not queue.put(visits, visit) { return false }
   }
@@ -142,6 +155,11 @@ fn store_visits(
   visits: fn(take queue.Request<Visit>) -> queue.Response<Visit>,
   edit store: Store,
 ) -> io.Error? {
+  // All that comes off the queue is saved once, or else the failure is reported.
+  claim after queue.pop_many<Visit> returned :ok(batch) { Store.save(_, batch) called }
+  claim before Store.save(_, _) { Store.save.calls.size < queue.pop_many.calls.size }
+  claim (result is none) == Store.save never failed
+
   while queue.pop_many(visits, max_waiting_visits) is :ok(batch) {
     store.save(batch) catch e { return e }
   }
