@@ -38,5 +38,7 @@
 - A query, a fragment or a final slash doesn't change which checkout step a page is.
 - There may be 1 to 10,000 lanes.
 - A write to the store holds up to 4,096 visits, and is tried 8 times, over about ten seconds.
-  A crash can leave part of a line at the end of the store.
-- A signal finishes the open visits as they stand, and drops a line that had only partly arrived.
+  A crash can leave part of a line at the end of the store, and a power cut can leave zeros in place
+  of anything that wasn't yet synced.
+- A signal, or input that can't be read any further, finishes the open visits as they stand, and
+  drops a line that had only partly arrived.

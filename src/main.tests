@@ -107,6 +107,102 @@ test "a store that fails for good stops the run, though the input is open" with 
   })
 }
 
+// Each view is a visit of its own, and there are more than the store and its queue can hold.
+const flood_size = 10_000
+
+fn flood() -> Text {
+  lines(List.filled_by(flood_size, number => view("a", 60 * number)))
+}
+
+test "a slow store holds the builder back, and loses nothing" with scenarios {
+  set_time_limit(120s)
+  with_tool(() => {
+    process = start_command("build --store out --store-delay 1m")
+    process.type_text(flood())
+    wait(1s)
+    process.type_text("not a view\n")
+    expect consistently(50s, () => process.stderr() == "")
+
+    process.close_input()
+    expect process.wait_for_exit(10m) == 1
+    expect process.stderr().contains("line {flood_size + 1} refused")
+    expect stored() == List.filled_by(flood_size, number => "a{60 * number}").join(" | ")
+  })
+}
+
+test "a store that fails while its queue is full stops the run" with scenarios {
+  set_time_limit(120s)
+  with_tool(() => {
+    process = start_command("build --store out --store-delay 1s")
+    wait(1s)
+    set_disk_fault(:full)
+    process.type_text(flood())
+    expect process.wait_for_exit(1m) == 3
+    expect process.stderr().contains("stored_visits=0") and stored() == ""
+  })
+}
+
+test "a line may arrive in pieces" with scenarios {
+  input = lines([view("a", 0), view("a", 1), view("b", 2)])
+  piece_size = each(1, 50, 100)
+  with_tool(() => {
+    process = start_command("build --store out")
+    for piece in input.bytes.chunks(piece_size) {
+      process.type_text(piece.utf8_lossy())
+      wait(1ms)
+    }
+
+    process.close_input()
+    expect process.wait_for_exit(1s) == 0
+    expect stored() == "a0 a1 | b2"
+  })
+}
+
+// A count from the run's last report, or 0 if it didn't get that far.
+fn tallied(log: Str, name: Str) -> Int {
+  rest = log.cut_text("{name}=").1 else return 0
+  rest.words().first()?.to_int() else panic("a count follows its name")
+}
+
+fn store_for(views: [View]) -> Text {
+  model.visits(views, 30m).map(visit => "{json.encode(visit)}\n").join("")
+}
+
+test "whatever fails, the store has only visits of the views that were read, in order"
+    with scenarios {
+  views = [view("a", 0, "ann"), view("b", 9, "ann"), view("c", 90), view("c", 200)]
+  with_tool(() => {
+    (exit_code, log) = simulate(() => {
+      process = start_command("build --store out")
+      for arrival in views {
+        process.type_text(lines([arrival]))
+        wait(1s)
+      }
+
+      process.close_input()
+      (process.wait_for_exit(5m), process.stderr())
+    })
+
+    // A power cut can leave zeros after what was last synced, if the run died or a sync failed.
+    contents = read_file("out") else ""
+    intact = contents.cut('\0').0
+    expected = store_for(views[..tallied(log, "accepted_views")])
+    match exit_code {
+      0 => expect contents == store_for(views)
+      2 | 143 => expect contents == expected
+      3 => expect expected.starts_with(intact)
+        and intact.count("\n") >= tallied(log, "stored_visits")
+      else => {
+        // A crash leaves no tally, and the input may have failed before it.
+        expect exit_code == 137
+        expect List
+          .filled_by(views.size + 1, count => store_for(views[..count]))
+          .any(whole => whole.starts_with(intact))
+      }
+    }
+  })
+}
+
 test "whatever fails, a run that succeeds has stored every view once" with scenarios {
   with_tool(() => {
     write_file("in", lines([view("a", 0, "ann"), view("b", 9, "ann"), view("c", 90)]))
