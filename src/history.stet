@@ -133,7 +133,6 @@ pub proof fn visits_are_decided(history: History, a: Visit, b: Visit, id: Text) 
     }
   } by {
     prove (any view in of_a { view.id == id }) and any view in of_b { view.id == id }
-    prove every view: View { of_a.has(view) == of_b.has(view) }
     summary_is_decided(a, of_a, b, of_b)
   }
 }

@@ -47,14 +47,6 @@ proof fn is_empty_at_the_end(partitions: [Partition], joiner: Joiner) {
     partitions.sum(partition => partition.held(id)) + joiner.held(id) == 0
   }
 
-  prove every partition in partitions {
-    every id: Text { partition.held(id) == 0 }
-  }
-
-  prove every partition in partitions {
-    every view: View { partition.lane.opened(view) == 0 }
-  }
-
   holds_nothing_at_the_end(joiner)
 }
 
@@ -86,7 +78,5 @@ proof fn lanes_tell_all(
       joiner.watermark.has_passed(view.at)
         or reports[lane_of(view.device, partitions.size)].announces(view)
     }
-  } by {
-    prove partitions[lane_of(view.device, partitions.size)].has(view)
   }
 }

@@ -93,8 +93,6 @@ pub proof fn begins_a_run(history: History, view: View, stretch: Stretch) {
   prove every other in history.views { not other.is_before(history.place(other).first) } by {
     place_is_earlier(history, other)
   }
-
-  if history.previous(view) is some(previous) { place_is_earlier(history, previous) }
 }
 
 pub proof fn lengthens_a_run(history: History, before: Stretch, view: View, after: Stretch) {
@@ -105,9 +103,6 @@ pub proof fn lengthens_a_run(history: History, before: Stretch, view: View, afte
     and after.sign_in == (before.sign_in else as_sign_in(view))
   claim history.has_run(after)
 
-  place_is_earlier(history, view)
-  prove history.is_same_stretch(view, before.last())
-    and history.place(view).sign_in == after.sign_in
   prove every other in history.views { history.place(other).first.device == other.device } by {
     place_is_earlier(history, other)
   }
@@ -143,10 +138,7 @@ pub proof fn active_from_sign_in(history: History, view: View, sign_in: View, us
   decreases history.views.count(other => other.is_before(view))
   claim history.stays_active(user, sign_in.at, view.at + history.gap)
 
-  prove history.is_signed_in(view, user)
-
   if view != sign_in and history.previous(view) is some(previous) {
-    prove history.place(previous).sign_in == sign_in and view.at <= previous.at + history.gap
     active_from_sign_in(history, previous, sign_in, user)
   }
 }
@@ -154,13 +146,6 @@ pub proof fn active_from_sign_in(history: History, view: View, sign_in: View, us
 pub proof fn anonymous_is_a_visit(history: History, stretch: Stretch) {
   require history.has_stretch(stretch) and stretch.user is none
   claim history.is_visit(stretch.views)
-
-  prove history.has_run(stretch)
-  prove every view in stretch.views {
-    every other in history.views {
-      history.is_same_visit(view, other) == history.is_same_stretch(view, other)
-    }
-  }
 }
 
 pub proof fn gathers(
@@ -218,25 +203,11 @@ pub proof fn completes(
 
   claim history.is_visit(views)
 
-  prove every view in history.views {
-    view.user is none or history.place(view).sign_in?.user == view.user
-  } by {
-    place_is_earlier(history, view)
-  }
-
-  prove every view in views {
-    if view.user is not none {
-      view.user == user and history.is_in_visit(user, since, view.at)
-    }
-  }
-
   prove every a in views {
     every b in history.views {
       if history.are_joined(a, b) { views.has(b) }
     }
   } by {
-    prove history.place(a).sign_in is none or since <= a.at
-    prove if a.user is not none { not history.is_active(user, since) }
     prove if a.user is not none and watermark is :at(mark) {
       a.at < mark and not history.is_active(user, mark)
     }
@@ -248,10 +219,12 @@ pub proof fn completes(
     }
   }
 
+  // So they're all in one visit.
   prove every a in views {
     every b in views { history.is_same_visit(a, b) }
   }
 
+  // And that visit has no other view.
   prove every a in views {
     every b in history.views {
       if history.is_same_visit(a, b) { views.has(b) }

@@ -82,14 +82,11 @@ proof fn is_still_active(history: History, joiner: Joiner, user: Name, now: Mome
   require joiner.is_settled() and joiner.watermark == :at(now) and joiner.open.has(user)
   claim history.is_in_visit(user, joiner.open[user].since, now)
 
-  prove joiner.holding.count(view => view.user == user) > 0
-
   if joiner.holding.first_where(view => view.user == user) is some(holder) {
     if joiner.closed.items().first_where(each => each.sign_in == holder) is some(stretch) {
       prove history.has_stretch(stretch) and history.has_run(stretch)
       active_from_sign_in(history, stretch.last(), holder, user)
     } else {
-      prove history.is_ongoing(holder, :at(now))
       prove every view in history.views {
         if history.place(view).sign_in == holder {
           history.stays_active(user, holder.at, view.at + history.gap)
@@ -98,9 +95,6 @@ proof fn is_still_active(history: History, joiner: Joiner, user: Name, now: Mome
         active_from_sign_in(history, view, holder, user)
       }
     }
-
-    prove history.stays_active(user, holder.at, now)
-    prove history.is_in_visit(user, joiner.open[user].since, holder.at)
   }
 }
 
@@ -130,8 +124,6 @@ proof fn holds_rightly(history: History, before: Joiner, sign_in: SignIn, after:
   claim after.fits(history)
 
   if before.open.has(user) { is_still_active(history, before, user, sign_in.at) }
-  prove history.is_gathered(user, after.open[user].since, after.open[user].views)
-  prove are_gathering(after.open, after.holding, history)
 }
 
 proof fn releases_rightly(
@@ -163,9 +155,7 @@ proof fn releases_rightly(
 
   if stretch.sign_in is some(sign_in) {
     gathers(history, user, since, before.open[user].views, stretch, sign_in)
-    prove every view in after.holding { before.holding.has(view) }
     prove every view in before.holding { after.holding.has(view) or view == sign_in }
-    prove are_gathering(after.open, after.holding, history)
     prove every view in views { before.watermark.has_passed(view.at + history.gap) }
     prove accounts_for_all(after.open, after.announced, after.holding, after.watermark, history)
     if not after.open.has(user) {

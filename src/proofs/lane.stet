@@ -172,6 +172,5 @@ proof fn open_is_ongoing(history: History, lane: Lane, view: View) {
 
   if lane.open.values().first_where(each => each.sign_in == view) is some(stretch) {
     prove history.has_run(stretch)
-    prove history.views.has(stretch.last()) and history.place(stretch.last()).sign_in == view
   }
 }
