@@ -56,7 +56,7 @@ pub fn Pipeline.add(edit self, take view: View, now: Moment) {
 
 // Returns the visits that no view can change any more, in order of their ends.
 pub fn Pipeline.advance(edit self) -> List<Visit> {
-  claim @finished == old @finished + result
+  claim @finished == old @finished + result and @intake.accepted == (old @intake).accepted
 
   visits = @builder.advance(@intake.watermark())
   @finished = proof_only(@finished + visits)
