@@ -56,6 +56,22 @@ test "each refused line is reported, and the rest carry on" with scenarios {
   })
 }
 
+test "two users whose names end in half a character don't become one person" with scenarios {
+  with_tool(() => {
+    input = `{"id":"1","device":"a","at":"1970-01-01T00:00:00Z","page":"/","user":"x\ud83d"}`
+      + "\n"
+      + `{"id":"2","device":"b","at":"1970-01-01T00:00:00Z","page":"/","user":"x\ud83e"}`
+    result = run_command("build --store out", input: input)
+    expect stored() == ""
+    expect result.exit_code == 1
+    expect result.stderr.lines() == [
+      `visits: line 1 refused: "user": has half of a surrogate pair`,
+      `visits: line 2 refused: "user": has half of a surrogate pair`,
+      "visits: accepted_views=0 refused_lines=2 stored_visits=0",
+    ]
+  })
+}
+
 test "the gap and the lateness are options" with scenarios {
   with_tool(() => {
     input = lines([view("a", 0), view("a", 10), view("a", 30), view("a", 5)])
