@@ -21,6 +21,46 @@ test "a line that isn't a whole view is refused" {
   expect parse(line) fails json.Error { .. }
 }
 
+// Pieces of a string as a sender writes them, and the text that each stands for. Half of an emoji
+// stands for none, and the dashes keep two halves from making a whole.
+table Piece   | sent: Str      | meant: Str? {
+  plain       | "a"            | "a"
+  escaped     | `\u00e9`       | "é"
+  emoji       | `\ud83d\ude00` | "😀"
+  backslash   | `\\ud83d`      | `\ud83d`
+  replacement | `\ufffd`       | "\u{fffd}"
+  first_half  | `\ud83d-`      | none
+  second_half | `-\uDE00`      | none
+}
+
+type Spelling = List<Piece> where 1 <= it.size <= 3
+
+fn sent(pieces: [Piece]) -> Text { `"` + pieces.map(piece => piece.sent).join("") + `"` }
+
+fn meant(pieces: [Piece]) -> Text? {
+  var text = ""
+  for piece in pieces { text.add(try piece.meant) }
+  text
+}
+
+test "an id, a device or a user is read exactly or refused, and other fields may be cut" (
+  name: Spelling,
+  other: Spelling,
+) {
+  keys = ["id", "device", "user"]
+  field = each(keys)
+  names = keys.map(key => `"` + key + `":` + if key == field { sent(name) } else { `"a"` })
+  others = ["page", "source", "title"].map(key => `"` + key + `":` + sent(other))
+  line = `{"at":"1970-01-01T00:00:00Z",` + (names + others).join(",") + "}"
+  if meant(name) is some(text) {
+    view = parse(line)
+    expected = keys.map(key => if key == field { text } else { "a" })
+    expect [view.id, view.device, view.user else ""] == expected
+  } else {
+    expect parse(line) fails json.Error { path: field, .. }
+  }
+}
+
 test "views are ordered by time, and then by id" {
   expect view("b", 1).is_before(view("a", 2))
   expect view("a", 1).is_before(view("b", 1))
