@@ -35,6 +35,8 @@
   only until that view's time is beyond the allowed lateness.
 - An empty `id`, `device`, `page` or `user` makes a line malformed, but an empty `source` is direct.
   Blank lines and unknown fields are skipped.
+- Half of a surrogate pair, such as a lone `\ud83d`, makes a line malformed if it's in the `id`, the
+  `device` or the `user`. In any other field it reads as U+FFFD.
 - A query, a fragment or a final slash doesn't change which checkout step a page is.
 - There may be 1 to 10,000 lanes.
 - A write to the store holds up to 4,096 visits, and is tried 8 times, over about ten seconds.

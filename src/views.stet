@@ -1,5 +1,5 @@
 // A page view, as it comes in on a line of JSON.
-import json { Json }
+import json { Json, RawJson }
 
 // An empty user would otherwise make one person of everybody who sent it.
 pub type Name = Text where not it.is_empty(), "can't be empty"
@@ -15,7 +15,32 @@ pub data View {
 
 pub View is Json
 
-pub fn parse(line: [u8]) -> View { json.decode<View>(line) }
+// The fields that tell views, devices and people apart, as they were written.
+data WrittenNames { id: RawJson, device: RawJson, user: RawJson? = none }
+
+WrittenNames is Json
+
+pub fn parse(line: [u8]) -> View {
+  view = json.decode<View>(line)
+
+  // Every half of a surrogate pair reads as U+FFFD, which would make two names into one. In any
+  // other field that does no harm, and isn't worth losing the view for.
+  if json.has_lone_surrogate(line) {
+    names = json.decode<WrittenNames>(line)
+    check_whole("id", names.id)
+    check_whole("device", names.device)
+    if names.user is some(user) { check_whole("user", user) }
+  }
+
+  view
+}
+
+fn check_whole(field: LogLine, name: RawJson) {
+  if json.has_lone_surrogate(name.text()) {
+    error = json.Error { path: "{field}", reason: "has half of a surrogate pair" }
+    fail error.with_logged_path(field)
+  }
+}
 
 // The order of event time. Ids break ties, so that the order of arrival never does.
 pub fn View.is_before(self, other: View) -> Bool {
