@@ -239,6 +239,16 @@ test "an empty input, a wrong option, a missing input and a store that isn't new
   })
 }
 
+test "a missing input is reported even if it's named as the store, and no store is made"
+    with scenarios {
+  store = each("missing", "./missing", "out")
+  with_tool(() => {
+    result = run_command("build missing --store {store}")
+    expect result.exit_code == 2 and result.stderr.contains("can't read the input")
+    expect read_file("missing") is none and read_file("out") is none
+  })
+}
+
 test "a signal stops the reading, and the accepted views reach a busy store" with scenarios {
   with_tool(() => {
     process = start_command("build --store out --store-delay 1m")
