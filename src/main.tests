@@ -249,6 +249,28 @@ test "a missing input is reported even if it's named as the store, and no store 
   })
 }
 
+test "a run succeeds just if its input was there and its store was new, whatever their names"
+    with scenarios {
+  contents: List<Text?> = [none, "", lines([view("a", 0)])]
+  files = Map.of_pairs([("a", each(contents)), ("b", each(contents))])
+  store = each("a", "b")
+  spelling = each("", "./")
+  with_tool(() => {
+    for name, before in files {
+      if before is some(text) { write_file("./{name}", text) }
+    }
+
+    exit_code = run_command("build a --store {spelling}{store}").exit_code
+    is_new = (files[store] else "") == ""
+    expect exit_code == if files["a"] is none { 2 } else if is_new { 0 } else { 3 }
+
+    visits = if files["a"] == "" { "" } else { store_for([view("a", 0)]) }
+    for name, before in files {
+      expect read_file("./{name}") == if name == store and exit_code == 0 { visits } else { before }
+    }
+  })
+}
+
 test "a signal stops the reading, and the accepted views reach a busy store" with scenarios {
   with_tool(() => {
     process = start_command("build --store out --store-delay 1m")
