@@ -46,6 +46,11 @@ fn build(options: Build) -> u8 {
       and (outcome.tally.refused == 0 or result >= 1)
   }
 
+  // This comes first, since a new store with the input's name would pass for an empty input.
+  if options.file is some(file) {
+    check_present(file.path()) catch e { return report_unreadable(e) }
+  }
+
   var store = Store.create(options.store.path(), options.store_delay) catch e {
     return io.report(exit_write_failed, "visits: can't start a new store: {e}")
   }
@@ -61,11 +66,17 @@ fn build(options: Build) -> u8 {
     return io.report(exit_write_failed, "visits: the store failed, and lacks some visits: {e}")
   }
 
-  if outcome.read_error is some(e) {
-    return io.report(exit_read_failed, "visits: can't read the input: {e}")
-  }
-
+  if outcome.read_error is some(e) { return report_unreadable(e) }
   if tally.refused > 0 { exit_lines_refused } else { 0 }
+}
+
+// Opening a named pipe just to look would cut its writer off.
+fn check_present(path: Path) {
+  if io.stat(path) is none { fail io.error(path, :missing) }
+}
+
+fn report_unreadable(cause: io.Error) -> u8 {
+  io.report(exit_read_failed, "visits: can't read the input: {cause}")
 }
 
 fn build_until_signal(options: Build) -> u8 {
