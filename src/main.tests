@@ -174,6 +174,17 @@ test "a line may arrive in pieces" with scenarios {
   })
 }
 
+// Some Windows tools begin a file with this, even an empty one.
+const byte_order_mark = "\u{feff}"
+
+test "a blank line is skipped after a byte-order mark" with scenarios {
+  input = byte_order_mark + each("", "\r\n")
+  with_tool(() => {
+    expect run_command("build --store out", input: input)
+      == CommandResult { stderr: "visits: accepted_views=0 refused_lines=0 stored_visits=0\n" }
+  })
+}
+
 // A count from the run's last report, or 0 if it didn't get that far.
 fn tallied(log: Str, name: Str) -> Int {
   rest = log.cut_text("{name}=").1 else return 0
