@@ -185,6 +185,43 @@ test "a blank line is skipped after a byte-order mark" with scenarios {
   })
 }
 
+type LineKind = view | empty | spaces | malformed
+type Layout = List<LineKind> where it.size <= 6
+
+test "however a file is laid out, just its views are stored and just its bad lines reported" (
+  kinds: Layout,
+  has_mark: Bool,
+  has_returns: Bool,
+  has_last_ending: Bool,
+) with scenarios {
+  var written = List<Text>(), views = List<View>(), reports = List<Text>()
+  for index, kind in kinds {
+    match kind {
+      :view => {
+        views.push(view("a", index))
+        written.push(json.encode(view("a", index)))
+      }
+      :empty => written.push("")
+      :spaces => written.push(" \t")
+      :malformed => {
+        reports.push("visits: line {index + 1} refused: must be an object\n")
+        written.push("[]")
+      }
+    }
+  }
+
+  ending = if has_returns { "\r\n" } else { "\n" }
+  var input = written.join(ending)
+  if has_mark { input.insert(0, byte_order_mark) }
+  if has_last_ending { input.add(ending) }
+  with_tool(() => {
+    result = run_command("build --store out", input: input)
+    expect result.stderr.cut_text("visits: accepted_views").0 == reports.join("")
+    expect result.exit_code == if reports.is_empty() { 0 } else { 1 }
+    expect read_file("out") == store_for(views)
+  })
+}
+
 // A count from the run's last report, or 0 if it didn't get that far.
 fn tallied(log: Str, name: Str) -> Int {
   rest = log.cut_text("{name}=").1 else return 0
