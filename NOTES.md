@@ -34,7 +34,7 @@
 - Senders have to keep ids unique. The first view to arrive with an id wins, and the id is remembered
   only until that view's time is beyond the allowed lateness.
 - An empty `id`, `device`, `page` or `user` makes a line malformed, but an empty `source` is direct.
-  Blank lines and unknown fields are skipped.
+  Blank lines, unknown fields and a byte-order mark at the start of a line are skipped.
 - Half of a surrogate pair, such as a lone `\ud83d`, makes a line malformed if it's in the `id`, the
   `device` or the `user`. In any other field it reads as U+FFFD.
 - A query, a fragment or a final slash doesn't change which checkout step a page is.

@@ -126,7 +126,8 @@ fn parse_block(block: [u8]) -> List<Line> {
 }
 
 fn parse_line(line: [u8]) -> Line {
-  if line.trim().is_empty() { return :blank }
+  // Like the JSON reader, this skips a byte-order mark.
+  if (line.strip_prefix("\u{feff}") else line).trim().is_empty() { return :blank }
   :view(views.parse(line) catch e { return :malformed(e) })
 }
 
