@@ -46,6 +46,9 @@ fn build(options: Build) -> u8 {
       and (outcome.tally.refused == 0 or result >= 1)
   }
 
+  claim if check_present failed _ { result == 2 }
+  claim if Store.create failed _ { result == 3 }
+
   // This comes first, since a new store with the input's name would pass for an empty input.
   if options.file is some(file) {
     check_present(file.path()) catch e { return report_unreadable(e) }
@@ -80,9 +83,13 @@ fn report_unreadable(cause: io.Error) -> u8 {
 }
 
 fn build_until_signal(options: Build) -> u8 {
-  (exit_code, received) = sockets.until_signal([:int, :term, :hup], forever, () => build(options))
-
   // Ending by the signal tells the caller that the stop was clean, so it mustn't hide a failure.
+  claim every build returned exit_code { result == exit_code }
+  claim before Signals.exit_with_signal(_) {
+    any build returned exit_code { exit_code <= 1 }
+  }
+
+  (exit_code, received) = sockets.until_signal([:int, :term, :hup], forever, () => build(options))
   if received is some(signal) and exit_code <= exit_lines_refused {
     Signals.exit_with_signal(signal)
   }
@@ -103,6 +110,8 @@ fn generate(options: Generate) -> u8 {
 }
 
 fn main() -> u8 {
+  claim every build_until_signal returned exit_code { result == exit_code }
+
   command = cli.read<Command>("visits") catch e { return cli.report(e) }
   match command {
     :build(options) => build_until_signal(options)

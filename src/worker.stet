@@ -28,6 +28,11 @@ type Line = blank | view(View) | malformed(json.Error)
 // Reads standard input if there's no file. A cancel stops only the reading. However the reading
 // ends, the views that were accepted are finished and stored.
 pub fn run(file: Path?, settings: Settings, edit store: Store) -> Outcome {
+  // The outcome hides nothing that a task reported.
+  claim every store_visits returned failure { result.store_error == failure }
+  claim every build_visits returned tally { result.tally == tally }
+  claim every read_input returned failure { result.read_error == failure }
+
   queue.Queue<Block>.new(max_waiting_blocks).with_handle(blocks => {
     queue.Queue<Visit>.new(max_waiting_visits).with_handle(visits => {
       (store_error, tally, read_error) = tasks.all(
@@ -52,6 +57,9 @@ fn read_input(
   file: Path?,
   blocks: fn(take queue.Request<Block>) -> queue.Response<Block>,
 ) -> io.Error? {
+  // Only a cancel may end the reading early without a report.
+  claim every read_blocks failed e { e.reason is :canceled or result is not none }
+
   var failure: io.Error? = none
 
   // Lines that have been taken from a pipe can't be read again, so a cancel mustn't drop them.
@@ -66,6 +74,8 @@ fn read_input(
 // Passes lines on as soon as they're whole, until `put` returns false. A batching LineReader would
 // hold a live stream's lines back until it had a full batch.
 fn read_blocks(file: Path?, put: fn(take Block) -> Bool) {
+  claim fails == (io.reader_or_stdin failed _ or io.Reader.next failed _)
+
   var input = io.reader_or_stdin(file), unfinished = List<u8>()
   while input.next() is some(chunk) {
     whole = if chunk.find_last('\n') is some(at) { at + 1 } else { 0 }
@@ -89,14 +99,21 @@ fn build_visits(
   claim put_all.calls.size == Pipeline.advance.calls.size + Pipeline.finish.calls.size
   claim Pipeline.finish called or put_all returned false
 
-  // A view that the intake refuses is reported.
+  // A view that the intake refuses is reported, and every report is counted.
   claim after Pipeline.add failed _ { Tally.refuse called }
+  claim result.refused == Tally.refuse.calls.size
 
   var pipeline = Pipeline.new(settings), tally = Tally {}, line_number = 0
   while queue.pop_many(blocks, max_waiting_blocks) is :ok(batch) {
+    invariant tally.refused == Tally.refuse.calls.size
+
     now = Clock.now()
     for lines in take parallel.map(batch, block => parse_block(block)) {
+      invariant tally.refused == Tally.refuse.calls.size
+
       for line in take lines {
+        invariant tally.refused == Tally.refuse.calls.size
+
         line_number += 1
         match take line {
           :blank => {}
@@ -132,6 +149,8 @@ fn parse_line(line: [u8]) -> Line {
 }
 
 fn Tally.refuse(edit self, line_number: Int, reason: LogLine) {
+  claim @refused == old @refused + 1
+
   @refused += 1
   Log.line("visits: line {line_number} refused: {reason}")
 }
