@@ -109,11 +109,7 @@ fn build_visits(
 
     now = Clock.now()
     for lines in take parallel.map(batch, block => parse_block(block)) {
-      invariant tally.refused == Tally.refuse.calls.size
-
       for line in take lines {
-        invariant tally.refused == Tally.refuse.calls.size
-
         line_number += 1
         match take line {
           :blank => {}

@@ -213,6 +213,7 @@ pub proof fn completes(
     }
   }
 
+  // Any two of them that name the user are joined.
   prove every a in views {
     every b in views {
       if a.user == user and b.user == user { history.are_joined(a, b) }
