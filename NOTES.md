@@ -3,8 +3,11 @@
 ## Open questions
 - **How far back does a sign-in reach on other devices?** It takes in all of its own device's
   anonymous run, but joins another device only if the person was signed in and active there within
-  the gap of the sign-in, or later. So two visits of one person can overlap. Reaching further would
-  hold every signed-in visit back for as long as any anonymous device kept browsing.
+  the gap of the sign-in, or later. So two visits of one person can overlap, or be less than the gap
+  apart, as 115 of the 64,310 signed-in visits of `generate --shoppers 100000` are. If Ann views the
+  cart on her phone at 10:00, and on a laptop views shipping at 10:10 and signs in to pay at 10:31,
+  she has two visits and only the cart counts. Reaching further would hold every signed-in visit back
+  for as long as any anonymous device kept browsing, unless the reach had a limit.
 - **Should a quiet stream finish its visits?** It doesn't: only later views, the end of the input or
   a signal do. A timer would make the visits depend on how fast the input came.
 - **Should a restarted worker carry on in the same store?** It doesn't. Open visits live in memory,
@@ -12,7 +15,14 @@
   replay the input into a new store.
 - **How far are the views' times trusted?** A view over a minute ahead of the worker's clock is
   refused. In a replay of old views, a wrong time that is still in the past is believed, and the
-  views after it are then refused as late.
+  views after it are then refused as late, so one line can cost the rest of the run. A limit on how
+  far one view may move time would stop that, but would also refuse the view after a real lull. In a
+  live stream, a fast clock takes up to a minute from everybody's lateness, so with `--lateness`
+  under 1m it gets punctual views refused. Measuring lateness from the worker's clock when that's
+  earlier would stop this, but make what's accepted depend on how fast the input came.
+- **How long may a line be?** There's no limit below the JSON reader's 1 GiB, and a line is held
+  whole before it's refused. So 1.5 GB with no newline takes about 3 GB of memory. A limit would
+  bound that, but could refuse a real view.
 
 ## Rules that must always hold
 1. Every accepted view belongs to exactly one visit, and every refused line is reported.
@@ -38,6 +48,7 @@
 - Half of a surrogate pair, such as a lone `\ud83d`, makes a line malformed if it's in the `id`, the
   `device` or the `user`. In any other field it reads as U+FFFD.
 - A query, a fragment or a final slash doesn't change which checkout step a page is.
+- A file is read only as far as it went when it was opened. To follow one that grows, pipe it in.
 - There may be 1 to 10,000 lanes.
 - A write to the store holds up to 4,096 visits, and is tried 8 times, over about ten seconds.
   A crash can leave part of a line at the end of the store, and a power cut can leave zeros in place
