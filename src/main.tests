@@ -72,6 +72,31 @@ test "two users whose names end in half a character don't become one person" wit
   })
 }
 
+// A view as a sender writes it. `received` is JSON, and is left out if it's none.
+fn sent(id: Int, device: Str, at: Str, received: Str? = none, page: Str = "/") -> Text {
+  fields = json.object().put("id", "{id}").text("device", device).text("at", at).text("page", page)
+  last = if received is some(value) { `,"received":` + value } else { "" }
+  fields.finish().trim_suffix("}") + last + "}\n"
+}
+
+test "in a replay, a view dated a month after it was received costs only itself" with scenarios {
+  input = sent(1, "a", "2024-05-01T10:00:00Z", `"2024-05-01T10:00:01Z"`)
+    + sent(2, "b", "2024-06-01T10:01:00Z", `"2024-05-01T10:01:00Z"`)
+    + sent(3, "a", "2024-05-01T10:02:00Z", `"2024-05-01T10:02:01Z"`, "/cart")
+    + sent(4, "a", "2024-05-01T10:03:00Z", `"2024-05-01T10:03:01Z"`, "/checkout/shipping")
+  with_tool(() => {
+    write_file("in", input)
+    expect run_command("build in --store out") == CommandResult {
+      exit_code: 1,
+      stderr: "visits: line 2 refused: the view is dated in the future\n"
+        + "visits: accepted_views=3 refused_lines=1 stored_visits=1\n",
+    }
+
+    expect stored() == "1 3 4"
+    expect stored_visits()[0].checkout.map(reached => reached.step) == [:cart, :shipping]
+  })
+}
+
 test "the gap and the lateness are options" with scenarios {
   with_tool(() => {
     input = lines([view("a", 0), view("a", 10), view("a", 30), view("a", 5)])
