@@ -67,6 +67,7 @@ spec fn Intake.remembers(self, id: Text) -> Bool {
 pub spec fn Intake.should_accept(self, view: View, now: Moment) -> Bool {
   not @remembers(view.id)
     and view.at <= now + 1m
+    and (if view.received is some(received) { view.at <= received + 1m })
     and every earlier in @accepted { view.at >= earlier.at - @lateness }
 }
 

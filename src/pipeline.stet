@@ -50,6 +50,19 @@ pub fn Pipeline.add(edit self, take view: View, now: Moment) {
   claim succeeds == (old @intake).should_accept(old view, now)
   claim @finished == old @finished
 
+  // A refused view leaves no trace, so it can't make another view late or use up its id.
+  claim if fails { identical(self, old self) }
+
+  // If a view says when it was received, its device's clock takes at most a minute from anybody
+  // else's lateness, however long afterward it's replayed.
+  claim if (old view).received is some(received) {
+    every time: Moment {
+      if @intake.watermark().has_passed(time) {
+        (old @intake).watermark().has_passed(time) or time < received + 1m - @intake.lateness
+      }
+    }
+  }
+
   @intake.admit(view, now)
   @builder.add(view)
 }

@@ -123,6 +123,28 @@ test "within the allowed lateness, lanes, batches and arrival order change nothi
   }
 }
 
+test "in a replay, views from fast clocks change nothing, and nor does `received` in the rest" (
+  seed: Int,
+) {
+  var rng = random.new(seed)
+  people = crowd(edit rng)
+  var arrivals = List<View>()
+  for arrival in people.delayed(4, edit rng) {
+    transit = pick<Duration?>([none, -1m, 0s, 1s, 5h, 100_000h], edit rng)
+    arrivals.push(View { ..arrival, received: transit.map(it => arrival.at + it) })
+  }
+
+  // Each of these has the id, the device and the user of a good view, and may come before it.
+  for original in people.views {
+    if not rng.chance(0.3) { continue }
+    at = original.at + pick([1m + 1us, 1h, 720h], edit rng)
+    arrivals.insert(rng.below(arrivals.size + 1), View { ..original, at, received: original.at })
+  }
+
+  outcome = build(arrivals, 1 + rng.below(4), people.gap, people.tick * 4, 1 + rng.below(20))
+  expect outcome.visits == model.visits(people.views, people.gap)
+}
+
 test "in any order, each accepted view is in exactly one visit, and not another person's" (
   seed: Int,
 ) {

@@ -11,6 +11,7 @@ pub data View {
   page: Name,
   user: Name? = none,
   source: Text? = none,
+  received: Moment? = none,  // when the shop's server got it, which only the intake looks at
 }
 
 pub View is Json
