@@ -13,13 +13,6 @@
 - **Should a restarted worker carry on in the same store?** It doesn't. Open visits live in memory,
   and a store that isn't empty is refused, so that a replay can't count a view twice. After a crash,
   replay the input into a new store.
-- **How far are the views' times trusted?** A view over a minute ahead of the worker's clock is
-  refused. In a replay of old views, a wrong time that is still in the past is believed, and the
-  views after it are then refused as late, so one line can cost the rest of the run. A limit on how
-  far one view may move time would stop that, but would also refuse the view after a real lull. In a
-  live stream, a fast clock takes up to a minute from everybody's lateness, so with `--lateness`
-  under 1m it gets punctual views refused. Measuring lateness from the worker's clock when that's
-  earlier would stop this, but make what's accepted depend on how fast the input came.
 - **How long may a line be?** There's no limit below the JSON reader's 1 GiB, and a line is held
   whole before it's refused. So 1.5 GB with no newline takes about 3 GB of memory. A limit would
   bound that, but could refuse a real view.
@@ -33,11 +26,17 @@
    view could still change it.
 5. Two people who sign in never share a visit, even on one device.
 6. A slow store slows the worker and loses nothing. If the store fails for good, the run says so.
+7. A view that's more than a minute ahead of its `received` changes nothing in the store, wherever it
+   comes in the input.
 
 ## Other rules that a user would notice
 - A device stays signed in until it pauses for more than the gap, or until somebody else signs in on
   it, whose views from then on go to their own visit. There's no sign-out. After such a pause the
   device is anonymous again.
+- A fast clock may take up to a minute from everybody's lateness. So with `--lateness` under 1m, it
+  can get punctual views refused.
+- A `received` that's neither a time nor null makes its line malformed. A view that's ahead of its
+  `received` is reported as from the future even if it's also late or a repeat.
 - Views at the same instant are ordered by id. Times are kept to the microsecond.
 - A visit's id is that of its first view. Visits are stored in order of their ends, then of their
   ids, and then of their starts.

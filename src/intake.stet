@@ -73,6 +73,9 @@ pub spec fn Intake.should_accept(self, view: View, now: Moment) -> Bool {
 
 fn Intake.refusal(self, view: View, now: Moment) -> Refusal? {
   if view.at > now + max_clock_skew { return :future }
+
+  // In a replay the worker's clock is far ahead of every view, and only this finds a fast clock.
+  if view.received is some(received) and view.at > received + max_clock_skew { return :future }
   if @watermark().has_passed(view.at) { return :late }
   if @recent_ids.has(view.id) { return :repeated }
   none

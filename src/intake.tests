@@ -18,6 +18,12 @@ test "a view from the future makes no other view late" {
   intake.admit(view("a", 1001), now)
 }
 
+test "a view that's ahead of when it was received is from the future, even if it's late too" {
+  var intake = Intake.new(10m)
+  intake.admit(view("a", 50), now)
+  expect intake.admit(View { ..view("a", each(5, 50)), received: minute(0) }, now) fails :future
+}
+
 test "a view that is sent again is never accepted again" (minutes: List<u8>) {
   var intake = Intake.new(10m), accepted = Set<u8>()
   for at in minutes + minutes {

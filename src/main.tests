@@ -97,6 +97,85 @@ test "in a replay, a view dated a month after it was received costs only itself"
   })
 }
 
+// Runs the input, and checks that just this line is refused, and for this reason.
+fn expect_refused(input: Str, line_number: Int, reason: Str) {
+  result = run_command("build --store out", input: input)
+  expect result.exit_code == 1
+  expect result.stderr.cut_text("visits: accepted_views").0
+    == "visits: line {line_number} refused: {reason}\n"
+}
+
+const future = "the view is dated in the future"
+
+test "a fast clock on the first line makes no other view late" with scenarios {
+  input = sent(1, "b", "2024-05-01T11:00:00Z", `"2024-05-01T10:00:00Z"`)
+    + sent(2, "a", "2024-05-01T10:00:05Z", `"2024-05-01T10:00:06Z"`)
+  with_tool(() => {
+    expect_refused(input, 1, future)
+    expect stored() == "2"
+  })
+}
+
+test "a view may be exactly a minute ahead of when it was received, in any zone" with scenarios {
+  input = sent(1, "a", "2024-05-01T10:01:00Z", `"2024-05-01T12:00:00+02:00"`)
+    + sent(2, "b", "2024-05-01T10:01:00.000001Z", `"2024-05-01T10:00:00Z"`)
+  with_tool(() => {
+    expect_refused(input, 2, future)
+    expect stored() == "1"
+  })
+}
+
+test "a view from a fast clock doesn't use up its id" with scenarios {
+  input = sent(1, "a", "2024-05-01T10:05:00Z", `"2024-05-01T10:00:00Z"`)
+    + sent(1, "a", "2024-05-01T10:00:00Z", `"2024-05-01T10:00:02Z"`)
+    + sent(2, "a", "2024-05-01T09:52:00Z", `"2024-05-01T10:00:03Z"`)
+  with_tool(() => {
+    expect_refused(input, 1, future)
+    expect stored() == "2 1"
+  })
+}
+
+test "`received` may be hours after the view, null or missing, and orders nothing" with scenarios {
+  input = sent(1, "a", "2024-05-01T10:00:00Z", `"2024-05-01T15:00:00Z"`)
+    + sent(2, "a", "2024-05-01T09:55:00Z", "null")
+    + sent(3, "a", "2024-05-01T10:01:00Z")
+  with_tool(() => {
+    expect run_command("build --store out", input: input).exit_code == 0
+    expect stored() == "2 1 3"
+  })
+}
+
+test "a `received` that isn't a time makes its line malformed" with scenarios {
+  received = each(`"yesterday"`, `""`, `"2024-05-01"`, "1714557600", "false", "[]", "\{}")
+  input = sent(1, "a", "2024-05-01T10:00:00Z", received) + sent(2, "a", "2024-05-01T10:01:00Z")
+  with_tool(() => {
+    result = run_command("build --store out", input: input)
+    expect result.exit_code == 1
+    expect result.stderr.starts_with(`visits: line 1 refused: "received": must be a date and time`)
+    expect stored() == "2"
+  })
+}
+
+test "a view ahead of the worker's clock is refused whenever it was received" with scenarios {
+  input = sent(1, "a", "2200-01-01T00:00:00Z", `"2200-01-01T00:00:01Z"`)
+    + sent(2, "a", "2024-05-01T10:00:00Z")
+    + sent(3, "a", "2024-05-01T10:01:00Z")
+  with_tool(() => {
+    expect_refused(input, 1, future)
+    expect stored() == "2 3"
+  })
+}
+
+test "a past time is believed if its line doesn't say when it was received" with scenarios {
+  input = sent(1, "a", "2024-05-01T10:00:00Z", `"2024-05-01T10:00:00Z"`)
+    + sent(2, "b", "2024-05-01T11:00:00Z")
+    + sent(3, "a", "2024-05-01T10:02:00Z", `"2024-05-01T10:02:00Z"`)
+  with_tool(() => {
+    expect_refused(input, 3, "the view is later than the allowed lateness")
+    expect stored() == "1 | 2"
+  })
+}
+
 test "the gap and the lateness are options" with scenarios {
   with_tool(() => {
     input = lines([view("a", 0), view("a", 10), view("a", 30), view("a", 5)])
