@@ -6,6 +6,7 @@ import parallel
 import queue
 import tasks
 import ./pipeline { Pipeline, Settings }
+import ./splitter { Block, Splitter }
 import ./store { Store }
 import ./views { View }
 import ./visit { Visit }
@@ -19,9 +20,6 @@ const max_waiting_visits = 4096
 pub data Tally { accepted: Size = 0, refused: Size = 0 }
 
 pub data Outcome { tally: Tally, read_error: io.Error?, store_error: io.Error? }
-
-// Some whole lines of the input.
-type Block = List<u8>
 
 type Line = blank | view(View) | malformed(json.Error)
 
@@ -76,16 +74,15 @@ fn read_input(
 fn read_blocks(file: Path?, put: fn(take Block) -> Bool) {
   claim fails == (io.reader_or_stdin failed _ or io.Reader.next failed _)
 
-  var input = io.reader_or_stdin(file), unfinished = List<u8>()
+  var input = io.reader_or_stdin(file), splitter = Splitter.new()
   while input.next() is some(chunk) {
-    whole = if chunk.find_last('\n') is some(at) { at + 1 } else { 0 }
-    unfinished.extend(chunk[..whole])
-    if whole > 0 and not put(replace(edit unfinished, [])) { return }
+    block = splitter.add(chunk)
+    if not block.is_empty() and not put(block) { return }
     if tasks.is_canceled() { return }
-    unfinished.extend(chunk[whole..])
   }
 
-  if not unfinished.is_empty() { _ = put(unfinished) }
+  last = splitter.finish()
+  if not last.is_empty() { _ = put(last) }
 }
 
 fn build_visits(
