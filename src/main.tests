@@ -278,6 +278,23 @@ test "a line may arrive in pieces" with scenarios {
   })
 }
 
+const too_long = "the line is too long (over 1,048,576 bytes)"
+
+// The text, followed by enough spaces to make this many bytes.
+fn padded(text: Str, size: Int) -> Text { text + " ".repeat(size - text.size) }
+
+test "a line of 1,048,576 bytes is read, and a longer one costs only itself" with scenarios {
+  set_time_limit(120s)
+  input = lines([view("a", 1)])
+    + "{padded(json.encode(view("a", 2)), 1_048_576)}\n"
+    + "{padded(json.encode(view("a", 3)), 1_048_577)}\n"
+    + lines([view("a", 4)])
+  with_tool(() => {
+    expect_refused(input, 3, too_long)
+    expect stored() == "a1 a2 a4"
+  })
+}
+
 // Some Windows tools begin a file with this, even an empty one.
 const byte_order_mark = "\u{feff}"
 
