@@ -343,6 +343,79 @@ test "however a file is laid out, just its views are stored and just its bad lin
   })
 }
 
+table Length | bytes: Int {
+  short      | 100
+  under      | 1_048_575
+  exact      | 1_048_576
+  over       | 1_048_577
+  far_over   | 2_200_000
+}
+
+// How the input reaches the worker: in a file, or through a pipe in pieces of this size.
+table Route   | piece_size: Int? {
+  file        | none
+  small_steps | 50_021
+  to_limit    | 1_048_576
+  past_limit  | 1_048_577
+}
+
+type LongLayout = List<(LineKind, Length)> where it.size <= 3
+
+fn run_by(route: Route, input: Str) -> (Int?, Text) {
+  piece_size = route.piece_size else {
+    write_file("in", input)
+    result = run_command("build in --store out")
+    return (result.exit_code, result.stderr)
+  }
+
+  process = start_command("build --store out")
+  for piece in input.bytes.chunks(piece_size) {
+    process.type_text(piece.utf8_lossy())
+    wait(1ms)
+  }
+
+  process.close_input()
+  (process.wait_for_exit(1m), process.stderr())
+}
+
+test "whatever a line holds and however it arrives, it's too long just if it's over the limit" (
+  layout: LongLayout,
+  route: Route,
+  has_returns: Bool,
+  has_last_ending: Bool,
+) with scenarios {
+  set_time_limit(120s)
+  var written = List<Text>(), views = List<View>(), reports = List<Text>()
+  for index, (kind, length) in layout {
+    text = match kind {
+      :view => json.encode(view("a", index))
+      :empty => ""
+      :spaces => "\t"
+      :malformed => "[]"
+    }
+
+    written.push(
+      if has_returns { padded(text, length.bytes - 1) + "\r" } else { padded(text, length.bytes) }
+    )
+    if length is :over | :far_over {
+      reports.push("visits: line {index + 1} refused: {too_long}\n")
+    } else if kind is :malformed {
+      reports.push("visits: line {index + 1} refused: must be an object\n")
+    } else if kind is :view {
+      views.push(view("a", index))
+    }
+  }
+
+  input = written.join("\n") + if has_last_ending { "\n" } else { "" }
+  with_tool(() => {
+    (exit_code, log) = run_by(route, input)
+    expect log.cut_text("visits: accepted_views").0 == reports.join("")
+    expect tallied(log, "refused_lines") == reports.size
+    expect exit_code == if reports.is_empty() { 0 } else { 1 }
+    expect read_file("out") == store_for(views)
+  })
+}
+
 // A count from the run's last report, or 0 if it didn't get that far.
 fn tallied(log: Str, name: Str) -> Int {
   rest = log.cut_text("{name}=").1 else return 0

@@ -11,6 +11,9 @@ import ./store { Store }
 import ./views { View }
 import ./visit { Visit }
 
+// This counts a carriage return, but not the newline.
+const max_line_bytes = 1_048_576
+
 const max_waiting_blocks = 16
 
 // The store takes all that are waiting in one write, so the slower it is, the more each write
@@ -74,7 +77,7 @@ fn read_input(
 fn read_blocks(file: Path?, put: fn(take Block) -> Bool) {
   claim fails == (io.reader_or_stdin failed _ or io.Reader.next failed _)
 
-  var input = io.reader_or_stdin(file), splitter = Splitter.new()
+  var input = io.reader_or_stdin(file), splitter = Splitter.new(max_line_bytes)
   while input.next() is some(chunk) {
     block = splitter.add(chunk)
     if not block.is_empty() and not put(block) { return }
