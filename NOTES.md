@@ -13,9 +13,6 @@
 - **Should a restarted worker carry on in the same store?** It doesn't. Open visits live in memory,
   and a store that isn't empty is refused, so that a replay can't count a view twice. After a crash,
   replay the input into a new store.
-- **How long may a line be?** There's no limit below the JSON reader's 1 GiB, and a line is held
-  whole before it's refused. So 1.5 GB with no newline takes about 3 GB of memory. A limit would
-  bound that, but could refuse a real view.
 
 ## Rules that must always hold
 1. Every accepted view belongs to exactly one visit, and every refused line is reported.
@@ -28,6 +25,8 @@
 6. A slow store slows the worker and loses nothing. If the store fails for good, the run says so.
 7. A view that's more than a minute ahead of its `received` changes nothing in the store, wherever it
    comes in the input.
+8. A line that's too long costs only that line, and is reported once. Memory doesn't grow with its
+   length, and it makes no difference how the bytes are split on the way.
 
 ## Other rules that a user would notice
 - A device stays signed in until it pauses for more than the gap, or until somebody else signs in on
@@ -44,6 +43,8 @@
   only until that view's time is beyond the allowed lateness.
 - An empty `id`, `device`, `page` or `user` makes a line malformed, but an empty `source` is direct.
   Blank lines, unknown fields and a byte-order mark at the start of a line are skipped.
+- A line is reported as too long as soon as it passes the limit, without waiting for its end. That
+  goes for a blank line too, and a byte-order mark counts toward the limit.
 - Half of a surrogate pair, such as a lone `\ud83d`, makes a line malformed if it's in the `id`, the
   `device` or the `user`. In any other field it reads as U+FFFD.
 - A query, a fragment or a final slash doesn't change which checkout step a page is.
@@ -53,4 +54,4 @@
   A crash can leave part of a line at the end of the store, and a power cut can leave zeros in place
   of anything that wasn't yet synced.
 - A signal, or input that can't be read any further, finishes the open visits as they stand, and
-  drops a line that had only partly arrived.
+  drops a line that had only partly arrived, unless it's already been refused as too long.

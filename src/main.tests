@@ -295,6 +295,22 @@ test "a line of 1,048,576 bytes is read, and a longer one costs only itself" wit
   })
 }
 
+test "a line that never ends is reported once, and a signal still stores the rest" with scenarios {
+  report = "visits: line 2 refused: {too_long}\n"
+  with_tool(() => {
+    process = start_command("build --store out")
+    process.type_text(lines([view("a", 1)]) + padded("", 1_048_577))
+    expect becomes_true(1s, () => process.stderr() == report)
+
+    process.type_text(padded("", 3_000_000))
+    wait(1s)
+    process.signal(:term)
+    expect process.wait_for_exit(1m) == 143
+    expect process.stderr() == report + "visits: accepted_views=1 refused_lines=1 stored_visits=1\n"
+    expect stored() == "a1"
+  })
+}
+
 // Some Windows tools begin a file with this, even an empty one.
 const byte_order_mark = "\u{feff}"
 

@@ -24,7 +24,7 @@ pub data Tally { accepted: Size = 0, refused: Size = 0 }
 
 pub data Outcome { tally: Tally, read_error: io.Error?, store_error: io.Error? }
 
-type Line = blank | view(View) | malformed(json.Error)
+type Line = blank | view(View) | malformed(json.Error) | too_long
 
 // Reads standard input if there's no file. A cancel stops only the reading. However the reading
 // ends, the views that were accepted are finished and stored.
@@ -72,8 +72,8 @@ fn read_input(
   failure
 }
 
-// Passes lines on as soon as they're whole, until `put` returns false. A batching LineReader would
-// hold a live stream's lines back until it had a full batch.
+// Passes lines on as soon as they're whole or too long, until `put` returns false. A batching
+// LineReader would hold a live stream's lines back until it had a full batch.
 fn read_blocks(file: Path?, put: fn(take Block) -> Bool) {
   claim fails == (io.reader_or_stdin failed _ or io.Reader.next failed _)
 
@@ -114,6 +114,7 @@ fn build_visits(
         match take line {
           :blank => {}
           :malformed(cause) => tally.refuse(line_number, "{cause}")
+          :too_long => tally.refuse(line_number, "the line is too long (over 1,048,576 bytes)")
           :view(view) => {
             pipeline.add(view, now) catch refusal {
               tally.refuse(line_number, refusal.message)
@@ -139,6 +140,10 @@ fn parse_block(block: [u8]) -> List<Line> {
 }
 
 fn parse_line(line: [u8]) -> Line {
+  claim (result is :too_long) == (line.size > 1_048_576)
+
+  if line.size > max_line_bytes { return :too_long }
+
   // Like the JSON reader, this skips a byte-order mark.
   if (line.strip_prefix("\u{feff}") else line).trim().is_empty() { return :blank }
   :view(views.parse(line) catch e { return :malformed(e) })
