@@ -64,26 +64,26 @@ spec fn Intake.remembers(self, id: Text) -> Bool {
 }
 
 // Whether the view is new, within the allowed lateness, and not from the future.
-pub spec fn Intake.should_accept(self, view: View, now: Moment) -> Bool {
+pub spec fn Intake.should_accept(self, view: View, now: Moment, received: Moment?) -> Bool {
   not @remembers(view.id)
     and view.at <= now + 1m
-    and (if view.received is some(received) { view.at <= received + 1m })
+    and (if received is some(time) { view.at <= time + 1m })
     and every earlier in @accepted { view.at >= earlier.at - @lateness }
 }
 
-fn Intake.refusal(self, view: View, now: Moment) -> Refusal? {
+fn Intake.refusal(self, view: View, now: Moment, received: Moment?) -> Refusal? {
   if view.at > now + max_clock_skew { return :future }
 
   // In a replay the worker's clock is far ahead of every view, and only this finds a fast clock.
-  if view.received is some(received) and view.at > received + max_clock_skew { return :future }
+  if received is some(time) and view.at > time + max_clock_skew { return :future }
   if @watermark().has_passed(view.at) { return :late }
   if @recent_ids.has(view.id) { return :repeated }
   none
 }
 
 // Fails with a Refusal unless the view is accepted.
-pub fn Intake.admit(edit self, view: View, now: Moment) {
-  claim succeeds == (old self).should_accept(view, now)
+pub fn Intake.admit(edit self, view: View, now: Moment, received: Moment? = none) {
+  claim succeeds == (old self).should_accept(view, now, received)
   claim @accepted == if succeeds { old @accepted + [view] } else { old @accepted }
 
   // What's settled stays settled, and no view gets in there.
@@ -94,7 +94,7 @@ pub fn Intake.admit(edit self, view: View, now: Moment) {
   claim @newest == old @newest or (succeeds and @newest == view.at)
   claim @lateness == old @lateness
 
-  if @refusal(view, now) is some(reason) { fail reason }
+  if @refusal(view, now, received) is some(reason) { fail reason }
   newest = max(@newest else view.at, view.at)
   watermark = watermark_of(newest, @lateness)
   @newest = newest

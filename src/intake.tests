@@ -21,7 +21,7 @@ test "a view from the future makes no other view late" {
 test "a view that's ahead of when it was received is from the future, even if it's late too" {
   var intake = Intake.new(10m)
   intake.admit(view("a", 50), now)
-  expect intake.admit(View { ..view("a", each(5, 50)), received: minute(0) }, now) fails :future
+  expect intake.admit(view("a", each(5, 50)), now, received: minute(0)) fails :future
 }
 
 test "a view that is sent again is never accepted again" (minutes: List<u8>) {

@@ -45,9 +45,9 @@ pub fn Pipeline.new(settings: Settings) -> Pipeline {
 }
 
 // Fails with a Refusal unless the view is accepted.
-pub fn Pipeline.add(edit self, take view: View, now: Moment) {
+pub fn Pipeline.add(edit self, take view: View, now: Moment, received: Moment? = none) {
   claim @intake.accepted == (old @intake).accepted + if succeeds { [old view] } else { [] }
-  claim succeeds == (old @intake).should_accept(old view, now)
+  claim succeeds == (old @intake).should_accept(old view, now, received)
   claim @finished == old @finished
 
   // A refused view leaves no trace, so it can't make another view late or use up its id.
@@ -55,15 +55,15 @@ pub fn Pipeline.add(edit self, take view: View, now: Moment) {
 
   // If a view says when it was received, its device's clock takes at most a minute from anybody
   // else's lateness, however long afterward it's replayed.
-  claim if (old view).received is some(received) {
+  claim if received is some(arrived) {
     every time: Moment {
       if @intake.watermark().has_passed(time) {
-        (old @intake).watermark().has_passed(time) or time < received + 1m - @intake.lateness
+        (old @intake).watermark().has_passed(time) or time < arrived + 1m - @intake.lateness
       }
     }
   }
 
-  @intake.admit(view, now)
+  @intake.admit(view, now, received)
   @builder.add(view)
 }
 

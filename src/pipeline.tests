@@ -1,11 +1,10 @@
 import random
 import ./model
 import ./samples { minute, view }
-import ./views { Name }
+import ./views { Arrival, Name }
 
 data Outcome { accepted: List<View> = [], visits: List<Visit> = [] }
 
-// Adds the views in the order given, and advances after each `batch` of them.
 fn build(
   views: [View],
   lanes: LaneCount,
@@ -13,11 +12,16 @@ fn build(
   lateness: Period = 20m,
   batch: Int = 1,
 ) -> Outcome {
-  var pipeline = Pipeline.new(Settings { lanes, gap, lateness }), outcome = Outcome {}
-  for arrivals in views.chunks(batch) {
-    for arrival in arrivals {
-      pipeline.add(arrival, minute(1_000_000)) catch _ { continue }
-      outcome.accepted.push(arrival)
+  replay(views.map(view => Arrival { view }), Settings { lanes, gap, lateness }, batch)
+}
+
+// Adds the views in the order given, and advances after each `batch` of them.
+fn replay(arrivals: [Arrival], settings: Settings, batch: Int) -> Outcome {
+  var pipeline = Pipeline.new(settings), outcome = Outcome {}
+  for together in arrivals.chunks(batch) {
+    for arrival in together {
+      pipeline.add(arrival.view, minute(1_000_000), arrival.received) catch _ { continue }
+      outcome.accepted.push(arrival.view)
     }
 
     outcome.visits.append(pipeline.advance())
@@ -128,21 +132,22 @@ test "in a replay, views from fast clocks change nothing, and nor does `received
 ) {
   var rng = random.new(seed)
   people = crowd(edit rng)
-  var arrivals = List<View>()
-  for arrival in people.delayed(4, edit rng) {
+  var arrivals = List<Arrival>()
+  for good in people.delayed(4, edit rng) {
     transit = pick<Duration?>([none, -1m, 0s, 1s, 5h, 100_000h], edit rng)
-    arrivals.push(View { ..arrival, received: transit.map(it => arrival.at + it) })
+    arrivals.push(Arrival { view: good, received: transit.map(it => good.at + it) })
   }
 
   // Each of these has the id, the device and the user of a good view, and may come before it.
   for original in people.views {
     if not rng.chance(0.3) { continue }
-    at = original.at + pick([1m + 1us, 1h, 720h], edit rng)
-    arrivals.insert(rng.below(arrivals.size + 1), View { ..original, at, received: original.at })
+    fast = View { ..original, at: original.at + pick([1m + 1us, 1h, 720h], edit rng) }
+    arrivals.insert(rng.below(arrivals.size + 1), Arrival { view: fast, received: original.at })
   }
 
-  outcome = build(arrivals, 1 + rng.below(4), people.gap, people.tick * 4, 1 + rng.below(20))
-  expect outcome.visits == model.visits(people.views, people.gap)
+  settings = Settings { lanes: 1 + rng.below(4), gap: people.gap, lateness: people.tick * 4 }
+  expect replay(arrivals, settings, 1 + rng.below(20)).visits
+    == model.visits(people.views, people.gap)
 }
 
 test "in any order, each accepted view is in exactly one visit, and not another person's" (

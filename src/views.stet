@@ -11,18 +11,34 @@ pub data View {
   page: Name,
   user: Name? = none,
   source: Text? = none,
-  received: Moment? = none,  // when the shop's server got it, which only the intake looks at
 }
 
 pub View is Json
+
+// A view, and when the shop's server got it. Only the intake needs that time, and a View that held
+// it would be slower to move through the lanes.
+pub data Arrival { view: View, received: Moment? = none }
+
+// This repeats the fields of a View, since a `Flat<View>` is much slower to read.
+data WrittenArrival {
+  id: Name,
+  device: Name,
+  at: Moment,
+  page: Name,
+  user: Name? = none,
+  source: Text? = none,
+  received: Moment? = none,
+}
+
+WrittenArrival is Json
 
 // The fields that tell views, devices and people apart, as they were written.
 data WrittenNames { id: RawJson, device: RawJson, user: RawJson? = none }
 
 WrittenNames is Json
 
-pub fn parse(line: [u8]) -> View {
-  view = json.decode<View>(line)
+pub fn parse(line: [u8]) -> Arrival {
+  written = json.decode<WrittenArrival>(line)
 
   // Every half of a surrogate pair reads as U+FFFD, which would make two names into one. In any
   // other field that does no harm, and isn't worth losing the view for.
@@ -33,7 +49,8 @@ pub fn parse(line: [u8]) -> View {
     if names.user is some(user) { check_whole("user", user) }
   }
 
-  view
+  WrittenArrival { id, device, at, page, user, source, received } = take written
+  Arrival { view: View { id, device, at, page, user, source }, received }
 }
 
 fn check_whole(field: LogLine, name: RawJson) {

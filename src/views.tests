@@ -2,12 +2,17 @@ import ./samples { minute, view }
 
 test "a line gives a view, in any time zone, and unknown fields are skipped" {
   expect parse(`{"id":"a5","device":"a","at":"1970-01-01T01:05:00+01:00","page":"/","x":1}`)
-    == view("a", 5)
+    == Arrival { view: view("a", 5) }
+}
+
+test "every field of a view is read back" (written: View, minutes: u16) {
+  original = View { ..written, at: minute(minutes) }
+  expect parse(json.encode(original)) == Arrival { view: original }
 }
 
 test "a time may have nanoseconds" {
   line = `{"id":"1","device":"a","at":"1970-01-01T00:00:00.000001999Z","page":"/"}`
-  expect parse(line).at == minute(0) + 1us
+  expect parse(line).view.at == minute(0) + 1us
 }
 
 test "a line that isn't a whole view is refused" {
@@ -53,7 +58,7 @@ test "an id, a device or a user is read exactly or refused, and other fields may
   others = ["page", "source", "title"].map(key => `"` + key + `":` + sent(other))
   line = `{"at":"1970-01-01T00:00:00Z",` + (names + others).join(",") + "}"
   if meant(name) is some(text) {
-    view = parse(line)
+    view = parse(line).view
     expected = keys.map(key => if key == field { text } else { "a" })
     expect [view.id, view.device, view.user else ""] == expected
   } else {

@@ -8,7 +8,7 @@ import tasks
 import ./pipeline { Pipeline, Settings }
 import ./splitter { Block, Splitter }
 import ./store { Store }
-import ./views { View }
+import ./views { Arrival }
 import ./visit { Visit }
 
 // This counts a carriage return, but not the newline.
@@ -24,7 +24,7 @@ pub data Tally { accepted: Size = 0, refused: Size = 0 }
 
 pub data Outcome { tally: Tally, read_error: io.Error?, store_error: io.Error? }
 
-type Line = blank | view(View) | malformed(json.Error) | too_long
+type Line = blank | view(Arrival) | malformed(json.Error) | too_long
 
 // Reads standard input if there's no file. A cancel stops only the reading. However the reading
 // ends, the views that were accepted are finished and stored.
@@ -115,8 +115,8 @@ fn build_visits(
           :blank => {}
           :malformed(cause) => tally.refuse(line_number, "{cause}")
           :too_long => tally.refuse(line_number, "the line is too long (over 1,048,576 bytes)")
-          :view(view) => {
-            pipeline.add(view, now) catch refusal {
+          :view(Arrival { view, received }) => {
+            pipeline.add(view, now, received) catch refusal {
               tally.refuse(line_number, refusal.message)
               continue
             }
