@@ -1,18 +1,7 @@
 # Notes
 
 ## Open questions
-- **How far back does a sign-in reach on other devices?** It takes in all of its own device's
-  anonymous run, but joins another device only if the person was signed in and active there within
-  the gap of the sign-in, or later. So two visits of one person can overlap, or be less than the gap
-  apart, as 115 of the 64,310 signed-in visits of `generate --shoppers 100000` are. If Ann views the
-  cart on her phone at 10:00, and on a laptop views shipping at 10:10 and signs in to pay at 10:31,
-  she has two visits and only the cart counts. Reaching further would hold every signed-in visit back
-  for as long as any anonymous device kept browsing, unless the reach had a limit.
-- **Should a quiet stream finish its visits?** It doesn't: only later views, the end of the input or
-  a signal do. A timer would make the visits depend on how fast the input came.
-- **Should a restarted worker carry on in the same store?** It doesn't. Open visits live in memory,
-  and a store that isn't empty is refused, so that a replay can't count a view twice. After a crash,
-  replay the input into a new store.
+None.
 
 ## Rules that must always hold
 1. Every accepted view belongs to exactly one visit, and every refused line is reported.
@@ -32,6 +21,14 @@
 - A device stays signed in until it pauses for more than the gap, or until somebody else signs in on
   it, whose views from then on go to their own visit. There's no sign-out. After such a pause the
   device is anonymous again.
+- A sign-in takes in all of its own device's anonymous run, but joins another device only if the
+  person was signed in and active there within the gap of the sign-in, or later. So two visits of one
+  person can overlap, or be less than the gap apart. If Ann views the cart on her phone at 10:00, and
+  on a laptop views shipping at 10:10 and signs in to pay at 10:31, she has two visits and only the
+  cart counts.
+- A quiet stream finishes no visits. Only later views, the end of the input or a signal do.
+- A store has to be new or empty, so that a replay can't count a view twice. Open visits live in
+  memory, so after a crash, replay the input into a new store.
 - A fast clock may take up to a minute from everybody's lateness. So with `--lateness` under 1m, it
   can get punctual views refused.
 - A `received` that's neither a time nor null makes its line malformed. A view that's ahead of its
