@@ -16,6 +16,12 @@ None.
    comes in the input.
 8. A line that's too long costs only that line, and is reported once. Memory doesn't grow with its
    length, and it makes no difference how the bytes are split on the way.
+9. However the lines are divided among runs with `--state`, and whatever lanes each has, the store
+   after `--finish` is byte for byte that of one run over all of them without `--state`.
+10. A run with `--state` counts whole or not at all. After each that counts, every accepted view is
+    either in exactly one stored visit or held, and stays so through a power cut.
+11. Recovering never loses or doubles a view, and never changes what a run that counted had stored.
+12. A run that's refused reads no input, and leaves the state and the store as they were.
 
 ## Other rules that a user would notice
 - A device stays signed in until it pauses for more than the gap, or until somebody else signs in on
@@ -26,9 +32,10 @@ None.
   person can overlap, or be less than the gap apart. If Ann views the cart on her phone at 10:00, and
   on a laptop views shipping at 10:10 and signs in to pay at 10:31, she has two visits and only the
   cart counts.
-- A quiet stream finishes no visits. Only later views, the end of the input or a signal do.
-- A store has to be new or empty, so that a replay can't count a view twice. Open visits live in
-  memory, so after a crash, replay the input into a new store.
+- A quiet stream finishes no visits. Only later views or `--finish` do, or without `--state`, the
+  end of the input or a signal.
+- Unless a run carries on from a state, its store has to be new or empty, so that a replay can't
+  count a view twice. After a crash without `--state`, replay the input into a new store.
 - A fast clock may take up to a minute from everybody's lateness. So with `--lateness` under 1m, it
   can get punctual views refused.
 - A `received` that's neither a time nor null makes its line malformed. A view that's ahead of its
@@ -50,5 +57,14 @@ None.
 - A write to the store holds up to 4,096 visits, and is tried 8 times, over about ten seconds.
   A crash can leave part of a line at the end of the store, and a power cut can leave zeros in place
   of anything that wasn't yet synced.
-- A signal, or input that can't be read any further, finishes the open visits as they stand, and
-  drops a line that had only partly arrived, unless it's already been refused as too long.
+- A signal, or input that can't be read any further, drops a line that had only partly arrived,
+  unless it's already been refused as too long. Without `--state`, it finishes the open visits as
+  they stand.
+- A signal that comes once all the input has been read doesn't stop `--finish`.
+- A first run fixes the gap and the lateness as soon as it has made the state, even if it then
+  doesn't count. From then on the store has to be there, even if it's empty.
+- A run says that the one before it didn't count even if there's nothing to remove from the store.
+- A run that fails while it writes still prints its tally, though what it stored will be removed.
+- A store is known by its contents and not by its name, so it and its state can be moved or copied.
+- Of several reasons to refuse a run, it gives the first of these: the options, a missing input, a
+  state that can't be used, one that's finished, the gap and the lateness, and the store.
