@@ -60,6 +60,17 @@ pub spec fn Builder.held(self, id: Text) -> Int {
   @partitions.sum(partition => partition.held(id)) + @joiner.held(id)
 }
 
+// The views that aren't yet in a finished visit, in no particular order.
+pub fn Builder.held_views(self) -> List<View> {
+  var views = @joiner.held_views()
+  for partition in @partitions {
+    views.extend(partition.inbox)
+    views.append(partition.lane.held_views())
+  }
+
+  views
+}
+
 fn Partition.advance(edit self, watermark: Watermark) -> Report {
   proved require watermark.follows(@lane.watermark)
   claim has_advanced(old self, self, result, watermark)

@@ -52,6 +52,22 @@ spec fn are_for(receipts: [Receipt], accepted: [View], watermark: Watermark) -> 
 
 pub fn Intake.new(lateness: Duration) -> Intake { Intake { lateness } }
 
+// Carries on from an earlier intake. `held` has some of the views that it accepted, including all
+// that are still within the lateness, in order of event time. Returns none if they can't be that.
+// They aren't admitted again, since the clock or an id that was reused could now get one refused.
+pub fn Intake.resume(lateness: Duration, held: [View]) -> Intake? {
+  newest = held.last()?.at
+  var recent_ids = Set<Text>(), receipts = Heap<Receipt>()
+  for at, view in held {
+    if at > 0 and not held[at - 1].is_before(view) { return none }
+    if watermark_of(newest, lateness).has_passed(view.at) { continue }
+    if not recent_ids.add(view.id) { return none }
+    receipts.push(Receipt { at: view.at, id: view.id }, Receipt.is_before)
+  }
+
+  Intake { lateness, newest, recent_ids, receipts, accepted: proof_only(held) }
+}
+
 pub fn Intake.watermark(self) -> Watermark { watermark_of(@newest, @lateness) }
 
 fn watermark_of(newest: Moment?, lateness: Duration) -> Watermark {

@@ -49,3 +49,16 @@ test "an id may be used again only once its view is beyond the lateness" {
   intake.admit(View { ..view("b", 10), at: minute(10) + 1us }, now)
   intake.admit(again, now)
 }
+
+test "an intake resumes from views that share an id, if only one is within the lateness" {
+  again = View { ..view("b", 5), id: "a0" }
+  expect Intake.resume(10m, [view("a", 0), again, view("c", 10)]) is none
+
+  var intake = Intake.resume(10m, [view("a", 0), again, view("c", 11)]) else panic("refused")
+  expect intake.admit(view("a", 0), now) fails :late
+  expect intake.admit(again, now) fails :repeated
+}
+
+test "an intake doesn't resume from views that are doubled or out of order" {
+  expect Intake.resume(10m, [view("a", each(0, 1)), view("a", 0), view("a", 50)]) is none
+}

@@ -54,6 +54,13 @@ pub spec fn Joiner.held(self, id: Text) -> Int {
   copies_in(@closed.items(), id) + @open.values().sum(visit => copies(visit.views, id))
 }
 
+pub fn Joiner.held_views(self) -> List<View> {
+  var views = List<View>()
+  for stretch in @closed.unordered() { views.extend(stretch.views) }
+  for _, visit in @open { views.extend(visit.views) }
+  views
+}
+
 // How many stretches that this view signed in have been announced, but haven't come yet.
 pub spec fn Joiner.awaited(self, view: View) -> Int {
   @holding.count_of(view) - signed_in_by(@closed.items(), view)

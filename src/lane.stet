@@ -92,6 +92,12 @@ pub spec fn Lane.held(self, id: Text) -> Int {
   copies(@waiting.items(), id) + copies_in(@open.values(), id)
 }
 
+pub fn Lane.held_views(self) -> List<View> {
+  var views = copy @waiting.unordered()
+  for _, stretch in @open { views.extend(stretch.views) }
+  views
+}
+
 // How many open stretches this view signed in.
 pub spec fn Lane.opened(self, view: View) -> Int { signed_in_by(@open.values(), view) }
 

@@ -44,6 +44,19 @@ pub fn Pipeline.new(settings: Settings) -> Pipeline {
   }
 }
 
+// Carries on from what `suspend` returned, with the same gap and lateness but any lanes. Returns
+// none if it can't have returned these views.
+//
+// The views are all that it takes. They include the newest, and every one whose id is remembered.
+// And they make the same visits without the finished ones: if two stretches on a device run
+// together once one between them is gone, they're one person's within the gap, so they were joined.
+pub fn Pipeline.resume(settings: Settings, held: [View]) -> Pipeline? {
+  intake = try Intake.resume(settings.lateness, held)
+  var builder = Builder.new(settings.lanes, settings.gap)
+  for view in held { builder.add(view) }
+  Pipeline { intake, builder }
+}
+
 // Fails with a Refusal unless the view is accepted.
 pub fn Pipeline.add(edit self, take view: View, now: Moment, received: Moment? = none) {
   claim @intake.accepted == (old @intake).accepted + if succeeds { [old view] } else { [] }
@@ -74,6 +87,13 @@ pub fn Pipeline.advance(edit self) -> List<Visit> {
   visits = @builder.advance(@intake.watermark())
   @finished = proof_only(@finished + visits)
   visits
+}
+
+// Returns the views of the visits that are still open, in order of event time.
+pub fn Pipeline.suspend(take self) -> List<View> {
+  var held = @builder.held_views()
+  held.sort_with(View.is_before)
+  held
 }
 
 // Returns the rest of the visits, at the end of the input.

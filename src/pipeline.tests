@@ -178,3 +178,42 @@ test "a visit is finished as soon as no view can change it, and no sooner" (seed
     expect finished == expected.filter(visit => visit.end + people.gap < newest - settings.lateness)
   }
 }
+
+fn resumed(take pipeline: Pipeline, settings: Settings) -> Pipeline {
+  Pipeline.resume(settings, pipeline.suspend()) else panic("what was suspended can be resumed")
+}
+
+test "suspending and resuming with any lanes changes no refusal and no visit" (seed: Int) {
+  var rng = random.new(seed)
+  people = crowd(edit rng)
+  lateness = people.tick * pick([0, 2, 4, 30], edit rng)
+  settings = Settings { lanes: 1, gap: people.gap, lateness }
+  id_count = pick([3, 10, 1_000_000], edit rng)
+  var whole = Pipeline.new(settings), divided = Pipeline.new(settings)
+  for original in people.delayed(6, edit rng) {
+    arrival = View { ..original, id: "v{rng.below(id_count)}" }
+    expect answer(edit divided, arrival) == answer(edit whole, arrival)
+    expect divided.advance() == whole.advance()
+    while rng.chance(0.4) {
+      divided = resumed(divided, Settings { ..settings, lanes: 1 + rng.below(4) })
+    }
+  }
+
+  expect divided.finish() == whole.finish()
+}
+
+fn answer(edit pipeline: Pipeline, arrival: View) -> Text {
+  pipeline.add(arrival, minute(1_000_000)) catch refusal { return refusal.name }
+  "accepted"
+}
+
+test "a visit stays whole when one that interrupted it on its device has been finished" {
+  settings = Settings { lanes: 2, gap: 30m, lateness: 0s }
+  var pipeline = Pipeline.new(settings)
+  for each in [view("a", 0, "ann"), view("a", 1, "bob"), view("a", 30, "ann"), view("a", 40)] {
+    pipeline.add(each, minute(1000))
+  }
+
+  expect pipeline.advance().map(visit => visit.views.join(" ")) == ["a1"]
+  expect resumed(pipeline, settings).finish().map(visit => visit.views.join(" ")) == ["a0 a30 a40"]
+}
