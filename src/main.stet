@@ -59,7 +59,7 @@ fn build(options: Build) -> u8 {
   }
 
   settings = Settings { lanes: options.lanes, gap: options.gap, lateness: options.lateness }
-  outcome = worker.run(options.file?.path(), settings, edit store)
+  outcome = worker.run(options.file?.path(), settings, [], :on_any_stop, edit store)
   tally = outcome.tally
   Log.line(
     "visits: accepted_views={tally.accepted} refused_lines={tally.refused} stored_visits={store.count}"

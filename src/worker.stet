@@ -8,7 +8,7 @@ import tasks
 import ./pipeline { Pipeline, Settings }
 import ./splitter { Block, Splitter }
 import ./store { Store }
-import ./views { Arrival }
+import ./views { Arrival, View }
 import ./visit { Visit }
 
 // This counts a carriage return, but not the newline.
@@ -22,21 +22,41 @@ const max_waiting_visits = 4096
 
 pub data Tally { accepted: Size = 0, refused: Size = 0 }
 
-pub data Outcome { tally: Tally, read_error: io.Error?, store_error: io.Error? }
+// When the visits that are still open at the end of a run are finished.
+pub type Finishing = on_any_stop | on_end_of_input | in_later_run
+
+// Why the reading stopped.
+type Stop = end_of_input | canceled | unreadable(io.Error)
+
+table should_finish(finishing: Finishing, stop: Stop) -> Bool {
+  :on_any_stop     | _             => true
+  :on_end_of_input | :end_of_input => true
+  _                | _             => false
+}
+
+// `held` is the views of the open visits, or none if those were finished.
+pub data Outcome { tally: Tally, held: List<View>?, read_error: io.Error?, store_error: io.Error? }
 
 type Line = blank | view(Arrival) | malformed(json.Error) | too_long
 
 // Reads standard input if there's no file. A cancel stops only the reading. However the reading
-// ends, the views that were accepted are finished and stored.
-pub fn run(file: Path?, settings: Settings, edit store: Store) -> Outcome {
+// ends, the views that were accepted are stored or held. `carried` is what the last run held.
+pub fn run(
+  file: Path?,
+  settings: Settings,
+  carried: [View],
+  finishing: Finishing,
+  edit store: Store,
+) -> Outcome {
   // The outcome hides nothing that a task reported.
   claim every store_visits returned failure { result.store_error == failure }
   claim every build_visits returned tally { result.tally == tally }
-  claim every read_input returned failure { result.read_error == failure }
+  claim every read_input returned stop { result.read_error == stop.error() }
+  claim every wind_up returned held { result.held == held }
 
   queue.Queue<Block>.new(max_waiting_blocks).with_handle(blocks => {
     queue.Queue<Visit>.new(max_waiting_visits).with_handle(visits => {
-      (store_error, tally, read_error) = tasks.all(
+      (store_error, outcome) = tasks.all(
         () => {
           failure = tasks.uncanceled(forever, () => store_visits(visits, edit store))
 
@@ -46,64 +66,80 @@ pub fn run(file: Path?, settings: Settings, edit store: Store) -> Outcome {
           tasks.cancel_siblings()
           failure
         },
-        () => tasks.uncanceled(forever, () => build_visits(blocks, visits, settings)),
-        () => read_input(file, blocks),
+        () => {
+          var pipeline = Pipeline.resume(settings, carried) else panic("a run held these views")
+          (tally, stop) = tasks.all(
+            () => tasks.uncanceled(forever, () => build_visits(blocks, visits, edit pipeline)),
+            () => read_input(file, blocks),
+          )
+          held = wind_up(visits, pipeline, should_finish(finishing, stop))
+          queue.close(visits)
+          Outcome { tally, held, read_error: stop.error(), store_error: none }
+        },
       )
-      Outcome { tally, read_error, store_error }
+      Outcome { ..outcome, store_error }
     })
   })
 }
 
-fn read_input(
-  file: Path?,
-  blocks: fn(take queue.Request<Block>) -> queue.Response<Block>,
-) -> io.Error? {
-  // Only a cancel may end the reading early without a report.
-  claim every read_blocks failed e { e.reason is :canceled or result is not none }
+fn Stop.error(self) -> io.Error? {
+  if self is :unreadable(cause) { cause } else { none }
+}
 
-  var failure: io.Error? = none
+fn read_input(file: Path?, blocks: fn(take queue.Request<Block>) -> queue.Response<Block>) -> Stop {
+  // Only a cancel may end the reading early without a report, and it never passes for the end.
+  claim every read_blocks failed e { e.reason is :canceled or result.error() is not none }
+  claim (result is :end_of_input) == read_blocks returned true
+
+  var stop = Stop.canceled
 
   // Lines that have been taken from a pipe can't be read again, so a cancel mustn't drop them.
-  read_blocks(file, block => tasks.uncanceled(forever, () => queue.put(blocks, block))) catch e {
-    if e.reason is not :canceled { failure = e }
+  has_ended = read_blocks(
+    file,
+    block => tasks.uncanceled(forever, () => queue.put(blocks, block)),
+  ) catch e {
+    if e.reason is not :canceled { stop = :unreadable(e) }
+    false
   }
 
   queue.close(blocks)
-  failure
+  if has_ended { :end_of_input } else { stop }
 }
 
 // Passes lines on as soon as they're whole or too long, until `put` returns false. A batching
-// LineReader would hold a live stream's lines back until it had a full batch.
-fn read_blocks(file: Path?, put: fn(take Block) -> Bool) {
+// LineReader would hold a live stream's lines back until it had a full batch. Returns whether it
+// got to the end of the input.
+fn read_blocks(file: Path?, put: fn(take Block) -> Bool) -> Bool {
   claim fails == (io.reader_or_stdin failed _ or io.Reader.next failed _)
 
   var input = io.reader_or_stdin(file), splitter = Splitter.new(max_line_bytes)
   while input.next() is some(chunk) {
     block = splitter.add(chunk)
-    if not block.is_empty() and not put(block) { return }
-    if tasks.is_canceled() { return }
+    if not block.is_empty() and not put(block) { return false }
+    if tasks.is_canceled() { return false }
   }
 
+  // Ctrl-C stops a pipe's writer too, and that looks like the end of the input.
+  has_ended = not tasks.is_canceled()
   last = splitter.finish()
   if not last.is_empty() { _ = put(last) }
+  has_ended
 }
 
 fn build_visits(
   blocks: fn(take queue.Request<Block>) -> queue.Response<Block>,
   visits: fn(take queue.Request<Visit>) -> queue.Response<Visit>,
-  settings: Settings,
+  edit pipeline: Pipeline,
 ) -> Tally {
-  // Each finished visit is passed on once, and the last ones are too unless the store gave up.
+  // Each finished visit is passed on once.
   claim after Pipeline.advance returned finished { put_all(_, finished) called }
-  claim after Pipeline.finish returned finished { put_all(_, finished) called }
-  claim put_all.calls.size == Pipeline.advance.calls.size + Pipeline.finish.calls.size
-  claim Pipeline.finish called or put_all returned false
+  claim put_all.calls.size == Pipeline.advance.calls.size
 
   // A view that the intake refuses is reported, and every report is counted.
   claim after Pipeline.add failed _ { Tally.refuse called }
   claim result.refused == Tally.refuse.calls.size
 
-  var pipeline = Pipeline.new(settings), tally = Tally {}, line_number = 0
+  var tally = Tally {}, line_number = 0
   while queue.pop_many(blocks, max_waiting_blocks) is :ok(batch) {
     invariant tally.refused == Tally.refuse.calls.size
 
@@ -130,9 +166,29 @@ fn build_visits(
     if not put_all(visits, pipeline.advance()) { return tally }
   }
 
-  _ = put_all(visits, pipeline.finish())
-  queue.close(visits)
   tally
+}
+
+// Either finishes the open visits, or returns their views.
+fn wind_up(
+  visits: fn(take queue.Request<Visit>) -> queue.Response<Visit>,
+  take pipeline: Pipeline,
+  is_final: Bool,
+) -> List<View>? {
+  claim if is_final {
+    Pipeline.finish called and result is none
+  } else {
+    Pipeline.finish never called and any Pipeline.suspend returned held { result == held }
+  }
+
+  // The last visits are passed on once.
+  claim after Pipeline.finish returned finished { put_all(_, finished) called }
+  claim put_all.calls.size == Pipeline.finish.calls.size
+
+  if not is_final { return pipeline.suspend() }
+  var last = pipeline.finish()
+  _ = tasks.uncanceled(forever, () => put_all(visits, replace(edit last, [])))
+  none
 }
 
 fn parse_block(block: [u8]) -> List<Line> {
