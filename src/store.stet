@@ -3,6 +3,7 @@ import backoff
 import io
 import json
 import tasks
+import ./fingerprint { Fingerprint, Mismatch }
 import ./visit { Visit }
 
 // With the backoff's doubling pauses, this rides out about ten seconds of trouble.
@@ -22,6 +23,23 @@ pub fn Store.create(path: Path, delay: Duration) -> Store {
   if log.size > 0 { fail io.error(path, :exists) }
   log.sync()  // The file has to last even if no visit is ever saved.
   Store { log, delay }
+}
+
+// Opens the store that earlier runs left as `counted`. Fails if another run has the file, or with a
+// Mismatch if it isn't that store.
+pub fn Store.reopen(path: Path, delay: Duration, counted: Fingerprint) -> Store {
+  // Opening a missing file would create it.
+  if io.stat(path) is none { fail io.error(path, :missing) }
+  log = io.open_appender(path, wait: 0s)
+  counted.check(log.file)
+  if log.size > counted.size { fail Mismatch.added_to(counted.size) }
+  Store { log, delay }
+}
+
+// What the next run needs to reopen the store. Fails if something else has changed the file.
+pub fn Store.fingerprint(edit self) -> Fingerprint {
+  @log.sync()
+  Fingerprint.of(@log.file, @log.size)
 }
 
 // The visits survive a power cut once this returns.

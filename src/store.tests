@@ -47,3 +47,48 @@ test "two runs can't share a store" {
   _first = Store.create("out", 0s)
   expect Store.create("out", 0s) fails io.Error { reason: :busy, .. }
 }
+
+fn first_run() -> Fingerprint {
+  var store = Store.create("out", 0s)
+  store.save([visit(1)])
+  store.fingerprint()
+}
+
+test "a store that's reopened is added to" {
+  var store = Store.reopen("out", 0s, first_run())
+  store.save([visit(2)])
+  expect stored_lines() == [1, 2].map(at => json.encode(visit(at))) and store.count == 1
+}
+
+test "a store that's cut short, swapped or added to is left alone" {
+  counted = first_run()
+  right = io.read_text("out")
+  wrong_stores: List<(Text, Mismatch)> = [
+    ("", :cut_short),
+    (right.trim_end(), :cut_short),
+    (right.replace("a1", "b1"), :swapped),
+    ("\n" + right, :swapped),
+    (right + "\n", :added_to(right.size)),
+  ]
+  (wrong, expected) = each(wrong_stores)
+  io.save("out", wrong)
+  expect Store.reopen("out", 0s, counted) fails Mismatch(found) and found == expected
+  expect io.read_text("out") == wrong
+}
+
+test "a store that's missing isn't made again" {
+  expect Store.reopen("out", 0s, Fingerprint {}) fails io.Error { reason: :missing, .. }
+  expect not io.exists("out")
+}
+
+test "what something else adds during a run is noticed, and left alone" {
+  var store = Store.create("out", 0s)
+  io.open_to_write("out").add("milk\n")
+  if each(true, false) {
+    expect store.save([visit(1)]) fails io.Error { reason: :changed, .. }
+  } else {
+    expect store.fingerprint() fails io.Error { reason: :changed, .. }
+  }
+
+  expect io.read_text("out") == "milk\n"
+}
