@@ -3,14 +3,17 @@ import cli
 import io
 import json
 import sockets
+import tasks
 import ./builder { LaneCount }
 import ./pipeline { Settings }
 import ./store { Store }
 import ./traffic
+import ./turn { Problem, Turn }
 import ./watermark { Period }
-import ./worker
+import ./worker { Finishing, Outcome, Tally }
 
 const exit_lines_refused: u8 = 1
+const exit_wrong_option: u8 = 2
 const exit_read_failed: u8 = 2
 const exit_write_failed: u8 = 3
 
@@ -21,12 +24,14 @@ type Command =
 
 data Build {
   file: cli.File?,           // a line of JSON for each view (default: standard input)
-  store: cli.File,           // a new file for the visits
+  store: cli.File,           // the file for the visits, which is new unless a state carries on
+  state: cli.File?,          // keep the open visits in this file, for the next run
+  finish: Bool,              // store the open visits at the end of the input, and close the state
   lanes: LaneCount = 4,      // how many lanes to spread the devices across
   gap: Period = 30m,         // a longer pause ends a visit
   lateness: Period = 10m,    // how far a view may be behind the newest
   store_delay: Period = 0s,  // make each write to the store this much slower
-}
+} where state is not none or not finish, "--finish needs --state"
 
 data Generate {
   shoppers: Size = 1000,   // how many people to make up
@@ -54,23 +59,65 @@ fn build(options: Build) -> u8 {
     check_present(file.path()) catch e { return report_unreadable(e) }
   }
 
+  settings = Settings { lanes: options.lanes, gap: options.gap, lateness: options.lateness }
+  match options.state {
+    some(state) => build_with_state(options, settings, state.path())
+    none => build_alone(options, settings)
+  }
+}
+
+fn build_alone(options: Build, settings: Settings) -> u8 {
   var store = Store.create(options.store.path(), options.store_delay) catch e {
     return io.report(exit_write_failed, "visits: can't start a new store: {e}")
   }
 
-  settings = Settings { lanes: options.lanes, gap: options.gap, lateness: options.lateness }
   outcome = worker.run(options.file?.path(), settings, [], :on_any_stop, edit store)
-  tally = outcome.tally
-  Log.line(
-    "visits: accepted_views={tally.accepted} refused_lines={tally.refused} stored_visits={store.count}"
-  )
+  Log.line(tally_line(outcome.tally, store))
+  report_outcome(outcome)
+}
 
+// A signal stops only the reading, so it cancels neither the start nor the commit.
+fn build_with_state(options: Build, settings: Settings, state: Path) -> u8 {
+  var turn = tasks.uncanceled(forever, () => {
+    Turn.begin(state, options.store.path(), options.store_delay, settings)
+  }) catch problem {
+    return report_problem(problem)
+  }
+
+  finishing: Finishing = if options.finish { :on_end_of_input } else { :in_later_run }
+  outcome = worker.run(options.file?.path(), settings, turn.carried, finishing, edit turn.store)
+  held_views = turn.carried.size + outcome.tally.accepted - turn.store.view_count
+  Log.line("{tally_line(outcome.tally, turn.store)} held_views={held_views}")
+
+  if outcome.store_error is none {
+    tasks.uncanceled(forever, () => turn.commit(outcome.held)) catch problem {
+      return io.report(exit_write_failed, "visits: this run has to be repeated: {problem}")
+    }
+  }
+
+  report_outcome(outcome)
+}
+
+fn tally_line(tally: Tally, store: Store) -> LogLine {
+  "visits: accepted_views={tally.accepted} refused_lines={tally.refused} stored_visits={store.count}"
+}
+
+fn report_outcome(outcome: Outcome) -> u8 {
   if outcome.store_error is some(e) {
     return io.report(exit_write_failed, "visits: the store failed, and lacks some visits: {e}")
   }
 
   if outcome.read_error is some(e) { return report_unreadable(e) }
-  if tally.refused > 0 { exit_lines_refused } else { 0 }
+  if outcome.tally.refused > 0 { exit_lines_refused } else { 0 }
+}
+
+fn report_problem(problem: Problem) -> u8 {
+  exit_code = match problem {
+    :finished | :wrong_gap(_) | :wrong_lateness(_) => exit_wrong_option
+    :in_state(_) | :in_store(_) => exit_write_failed
+  }
+
+  io.report(exit_code, "visits: {problem}")
 }
 
 // Opening a named pipe just to look would cut its writer off.

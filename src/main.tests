@@ -1,12 +1,12 @@
 // These tests run the real main on a simulated machine.
 import json
 import server/scenarios {
-  CommandResult, becomes_true, consistently, read_file, run_command, set_disk_fault, start_command,
-  wait, write_file,
+  CommandResult, becomes_true, consistently, read_file, read_file_bytes, run_command,
+  set_disk_fault, start_command, wait, write_file,
 }
 import ./model
 import ./samples { view }
-import ./views { View }
+import ./views { Name, View }
 import ./visit { Visit }
 
 fn with_tool(scene: fn()) { scenarios.run(main, autostart: false, scene) }
@@ -559,5 +559,96 @@ test "made-up views give the model's visits, with any number of lanes" with scen
     expect run_command("build --store out --lanes {lanes}", input: input).exit_code == 0
     expect stored_visits() == model.visits(input.lines().map(line => json.decode<View>(line)), 30m)
     expect stored_visits().any(visit => visit.devices.size > 1)
+  })
+}
+
+const carry_on = "build --store out --state held"
+
+fn both_files() -> (List<u8>?, List<u8>?) { (read_file_bytes("held"), read_file_bytes("out")) }
+
+// Checks that a run counts, and the numbers in its closing tally.
+fn expect_run(options: Str, input: Str, accepted: Int, refused: Int, visits: Int, held: Int) {
+  result = run_command("{carry_on} {options}", input: input)
+  expect result.exit_code == if refused == 0 { 0 } else { 1 }
+  expect result.stdout == "" and result.stderr.lines().size == refused + 1
+  expect result.stderr.ends_with(
+    "visits: accepted_views={accepted} refused_lines={refused} "
+      + "stored_visits={visits} held_views={held}\n"
+  )
+}
+
+// Checks that a run is refused without waiting for its input, and changes neither file.
+fn expect_no_run(command: Str, exit_code: Int, message: Str) {
+  before = both_files()
+  process = start_command(command)
+  expect process.wait_for_exit(1s) == exit_code
+  expect process.stderr().starts_with("visits: {message}")
+  expect both_files() == before
+}
+
+// A view on 2024-05-01.
+fn in_may(id: Name, device: Name, time: Str, page: Name = "/", user: Name? = none) -> View {
+  View { id, device, at: json.decode<Moment>(json.encode("2024-05-01T{time}Z")), page, user }
+}
+
+test "a visit carries on through several runs, until one finishes it" with scenarios {
+  cart = in_may("3", "phone", "10:05:00", "/cart")
+  first = lines([
+    in_may("1", "kiosk", "09:00:00"),
+    View { ..in_may("2", "phone", "10:00:00", user: "ann"), source: "ads" },
+    cart,
+  ])
+  second = lines([
+    cart,
+    in_may("4", "phone", "09:54:59"),
+    in_may("5", "laptop", "10:20:00", "/checkout/shipping", "ann"),
+  ])
+  third = lines([in_may("6", "tablet", "11:00:00")])
+  last = lines([in_may("7", "laptop", "10:50:00", "/checkout/payment")])
+  with_tool(() => {
+    expect_run("", first, accepted: 3, refused: 0, visits: 1, held: 2)
+    expect_run("--lanes 1", second, accepted: 1, refused: 2, visits: 0, held: 3)
+    expect_no_run("{carry_on} --gap 20m", 2, "--gap has to be 30m")
+    expect_no_run("build --store other --state held", 3, "can't use the store")
+    expect read_file("other") is none
+    expect_run("--gap 1800s --lanes 7", third, accepted: 1, refused: 0, visits: 0, held: 4)
+    expect_run("--finish", last, accepted: 1, refused: 0, visits: 2, held: 0)
+    expect_no_run(carry_on, 2, "the state is finished")
+    expect_no_run("{carry_on} --finish", 2, "the state is finished")
+
+    expect stored() == "1 | 2 3 5 7 | 6"
+    ann = stored_visits()[1]
+    expect ann.user == "ann" and ann.source == "ads"
+    expect ann.checkout.map(reached => reached.step) == [:cart, :shipping, :payment]
+  })
+}
+
+test "a default gap or lateness has to match the first run's too" with scenarios {
+  option = each("--gap", "--lateness")
+  length = each("5m", "0s", "1h30m", "1m0.5s")
+  with_tool(() => {
+    expect run_command("{carry_on} {option} {length}").exit_code == 0
+    expect_no_run(carry_on, 2, "{option} has to be {length},")
+  })
+}
+
+test "--finish is a wrong option without --state" with scenarios {
+  with_tool(() => expect_no_run("build --store out --finish", 2, "--finish needs --state"))
+}
+
+test "a file that isn't a state is refused, and no store is made" with scenarios {
+  contents = each("milk, eggs\n", "", "visits state\n")
+  with_tool(() => {
+    write_file("held", contents)
+    expect_no_run(carry_on, 3, "can't use the state")
+  })
+}
+
+test "a first run that's refused makes neither file" with scenarios {
+  with_tool(() => {
+    expect_no_run("build --store out --state nowhere/held", 3, "can't use the state")
+    expect_no_run("build --store nowhere/out --state held", 3, "can't use the store")
+    write_file("out", "old\n")
+    expect_no_run(carry_on, 3, "can't use the store")
   })
 }

@@ -9,8 +9,13 @@ import ./visit { Visit }
 // With the backoff's doubling pauses, this rides out about ten seconds of trouble.
 const max_attempts = 8
 
-// `count` is the number of visits that are safely stored.
-pub unique type Store { log: io.Appender, delay: Duration, pub readonly count: Size = 0 }
+// `count` is the number of visits that are safely stored by this run, and `view_count` their views.
+pub unique type Store {
+  log: io.Appender,
+  delay: Duration,
+  pub readonly count: Size = 0,
+  pub readonly view_count: Size = 0,
+}
 
 spec fn lines_of(visits: [Visit]) -> [u8] {
   visits.flat_map(visit => "{json.encode(visit)}\n".bytes)
@@ -56,6 +61,7 @@ pub fn Store.save(edit self, visits: [Visit]) {
 
   backoff.retry_any_failure(() => @write(lines), max_attempts)
   @count += visits.size
+  @view_count += visits.sum(visit => visit.views.size)
 }
 
 fn Store.write(edit self, lines: Str) {

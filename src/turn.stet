@@ -1,0 +1,117 @@
+// One run's turn at a state and its store. The run counts once `commit` has replaced the state.
+import io
+import time
+import ./fingerprint { Fingerprint }
+import ./pipeline { Settings }
+import ./state { State }
+import ./store { Store }
+import ./views { View }
+import ./watermark { Period }
+
+// The wrong gap or lateness comes with the right one.
+pub type Problem =
+  | finished
+  | wrong_gap(Period)
+  | wrong_lateness(Period)
+  | in_state(LogLine)
+  | in_store(LogLine)
+
+pub Problem is Shown {
+  fn text(self) -> LogLine {
+    match self {
+      :finished => "the state is finished, so no run can carry on from it"
+      :wrong_gap(gap) => "--gap has to be {as_option(gap)}, as in the first run"
+      :wrong_lateness(lateness) => "--lateness has to be {as_option(lateness)}, as in the first run"
+      :in_state(cause) => "can't use the state: {cause}"
+      :in_store(cause) => "can't use the store: {cause}"
+    }
+  }
+}
+
+// As somebody would type it, such as 30m and not 1800s.
+fn as_option(length: Period) -> Text { time.format_duration(length).replace("m0s", "m") }
+
+// `carried` is the views that the last run held.
+pub unique type Turn {
+  pub store: Store,
+  pub readonly carried: List<View>,
+  state_path: Path,
+  state_file: io.File,
+  settings: Settings,
+}
+
+pub fn Turn.begin(state_path: Path, store_path: Path, delay: Duration, settings: Settings) -> Turn {
+  has_state = io.exists(state_path) catch e { fail Problem.in_state("{e}") }
+  if has_state {
+    carry_on(state_path, store_path, delay, settings)
+  } else {
+    begin_first(state_path, store_path, delay, settings)
+  }
+}
+
+fn begin_first(state_path: Path, store_path: Path, delay: Duration, settings: Settings) -> Turn {
+  // The store comes first, so that a crash can't leave a state without one.
+  had_store = io.exists(store_path) catch e { fail Problem.in_store("{e}") }
+  store = Store.create(store_path, delay) catch e {
+    if e.reason is :exists {
+      fail Problem.in_store("a first run needs one that's new or empty")
+    }
+
+    fail Problem.in_store("{e}")
+  }
+
+  first = state_of(settings, :running, Fingerprint {}, [])
+  state_file = first.save_and_lock(state_path, is_new: true) catch e {
+    // The next run can use an empty store too, so it does no harm if this fails.
+    if not had_store {
+      remove_unused_store(state_path, store_path) catch _ {}
+    }
+
+    fail Problem.in_state("{e}")
+  }
+
+  Turn { store, carried: [], state_path, state_file, settings }
+}
+
+// A save that fails may still have made the state, which then needs its store.
+fn remove_unused_store(state_path: Path, store_path: Path) {
+  if not io.exists(state_path) { io.remove(store_path) }
+}
+
+fn carry_on(state_path: Path, store_path: Path, delay: Duration, settings: Settings) -> Turn {
+  old_file = state.open(state_path) catch e { fail Problem.in_state("{e}") }
+  var saved = state.load(old_file) catch e { fail Problem.in_state("{e}") }
+  check_can_follow(saved, settings)
+  store = Store.reopen(store_path, delay, saved.store) catch e { fail Problem.in_store("{e}") }
+
+  saved.phase = :running
+  state_file = saved.save_and_lock(state_path, is_new: false) catch e {
+    fail Problem.in_state("{e}")
+  }
+
+  Turn { store, carried: take saved.held, state_path, state_file, settings }
+}
+
+fn check_can_follow(saved: State, settings: Settings) {
+  if saved.phase is :finished { fail Problem.finished }
+  if settings.gap != saved.gap { fail Problem.wrong_gap(saved.gap) }
+  if settings.lateness != saved.lateness { fail Problem.wrong_lateness(saved.lateness) }
+}
+
+// Makes the run count. `held` is none if it finished the open visits, which closes the state.
+pub fn Turn.commit(edit self, held: List<View>?) {
+  stored = @store.fingerprint() catch e { fail Problem.in_store("{e}") }
+  phase: state.Phase = if held is none { :finished } else { :resting }
+  state_of(@settings, phase, stored, held else []).save(@state_path) catch e {
+    fail Problem.in_state("{e}")
+  }
+}
+
+fn state_of(
+  settings: Settings,
+  phase: state.Phase,
+  store: Fingerprint,
+  take held: List<View>,
+) -> State {
+  State { phase, gap: settings.gap, lateness: settings.lateness, store, held }
+}
