@@ -1,5 +1,6 @@
 // The command line, and the exit codes.
 import cli
+import file_details { resolve_link }
 import io
 import json
 import sockets
@@ -54,7 +55,12 @@ fn build(options: Build) -> u8 {
   claim if check_present failed _ { result == 2 }
   claim if Store.create failed _ { result == 3 }
 
-  // This comes first, since a new store with the input's name would pass for an empty input.
+  if clash_with_state(options) is some(message) {
+    return cli.report(cli.invalid("visits", message))
+  }
+
+  // This comes before the store, since a new one with the input's name would pass for an empty
+  // input.
   if options.file is some(file) {
     check_present(file.path()) catch e { return report_unreadable(e) }
   }
@@ -119,6 +125,20 @@ fn report_problem(problem: Problem) -> u8 {
 
   io.report(exit_code, "visits: {problem}")
 }
+
+fn clash_with_state(options: Build) -> LogLine? {
+  state = (try options.state).path()
+  if is_one_file(state, options.store.path()) { return "--state and --store name the same file" }
+  if is_one_file(state, options.file?.path() else "/dev/stdin") { return "--state names the input" }
+  none
+}
+
+// The file needn't exist yet. A path that can't be looked up is reported when it's opened.
+fn is_one_file(a: Path, b: Path) -> Bool {
+  (io.is_same_file(a, b) or is_one_name(resolve_link(a), resolve_link(b))) catch _ { false }
+}
+
+fn is_one_name(a: Path, b: Path) -> Bool { io.is_within(a, b) and io.is_within(b, a) }
 
 // Opening a named pipe just to look would cut its writer off.
 fn check_present(path: Path) {

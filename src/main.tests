@@ -652,3 +652,13 @@ test "a first run that's refused makes neither file" with scenarios {
     expect_no_run(carry_on, 3, "can't use the store")
   })
 }
+
+test "the state can't be the store or the input, whether or not it exists" with scenarios {
+  name = each("held", "./held")
+  has_state = each(false, true)
+  with_tool(() => {
+    if has_state { expect run_command(carry_on).exit_code == 0 }
+    expect_no_run("build --store {name} --state held", 2, "--state and --store name the same file")
+    expect_no_run("{carry_on} {name}", 2, "--state names the input")
+  })
+}
