@@ -92,13 +92,13 @@ fn build_with_state(options: Build, settings: Settings, state: Path) -> u8 {
 
   finishing: Finishing = if options.finish { :on_end_of_input } else { :in_later_run }
   outcome = worker.run(options.file?.path(), settings, turn.carried, finishing, edit turn.store)
+  var failure: Problem? = none
+  tasks.uncanceled(forever, () => turn.commit(outcome)) catch problem { failure = problem }
+
   held_views = turn.carried.size + outcome.tally.accepted - turn.store.view_count
   Log.line("{tally_line(outcome.tally, turn.store)} held_views={held_views}")
-
-  if outcome.store_error is none {
-    tasks.uncanceled(forever, () => turn.commit(outcome.held)) catch problem {
-      return io.report(exit_write_failed, "visits: this run has to be repeated: {problem}")
-    }
+  if failure is some(problem) {
+    return io.report(exit_write_failed, "visits: this run has to be repeated: {problem}")
   }
 
   report_outcome(outcome)

@@ -1,7 +1,7 @@
 // These tests run the real main on a simulated machine.
 import json
 import server/scenarios {
-  CommandResult, becomes_true, consistently, read_file, read_file_bytes, run_command,
+  CommandResult, becomes_true, consistently, power_loss, read_file, read_file_bytes, run_command,
   set_disk_fault, start_command, wait, write_file,
 }
 import ./model
@@ -660,5 +660,81 @@ test "the state can't be the store or the input, whether or not it exists" with 
     if has_state { expect run_command(carry_on).exit_code == 0 }
     expect_no_run("build --store {name} --state held", 2, "--state and --store name the same file")
     expect_no_run("{carry_on} {name}", 2, "--state names the input")
+  })
+}
+
+fn first_hour() -> List<View> { [view("a", 0), view("b", 45, "ann"), view("c", 50)] }
+
+fn second_hour() -> List<View> { [view("d", 70, "ann"), view("d", 95)] }
+
+// Starts a run, and kills it once it has stored what it can of these views.
+fn kill_after(views: [View]) {
+  process = start_command(carry_on)
+  process.type_text(lines(views))
+  wait(1s)
+  process.signal(:kill)
+  expect process.wait_for_exit(1s) == 137
+}
+
+test "what a killed run stored is removed, half a line included" with scenarios {
+  with_tool(() => {
+    expect_run("", lines(first_hour()), accepted: 3, refused: 0, visits: 1, held: 2)
+    counted = read_file("out") else ""
+    kill_after(second_hour())
+    expect stored() == "a0 | c50"
+    write_file("out", (read_file("out") else "")[..counted.size + 30])
+
+    expect run_command(carry_on) == CommandResult {
+      stderr: "visits: the last run didn't count: removed the 30 bytes that it added to the store\n"
+        + "visits: accepted_views=0 refused_lines=0 stored_visits=0 held_views=2\n",
+    }
+
+    expect read_file("out") == counted
+  })
+}
+
+test "recovering removes nothing that another wrote, even after a first run" with scenarios {
+  other = store_for([view("z", 0)])
+  is_swapped = each(false, true)
+  with_tool(() => {
+    kill_after(first_hour()[..each(1, 3)])
+    write_file("out", if is_swapped { other } else { ((read_file("out") else "").bytes) + other })
+    expect_no_run(carry_on, 3, "can't use the store")
+  })
+}
+
+test "whatever breaks a run, running it again gives the store of one whole run" with scenarios {
+  runs: List<(Text, List<View>)> = [
+    (carry_on, first_hour()),
+    (carry_on, second_hour()),
+    (carry_on + " --finish", [view("e", 140)]),
+  ]
+  broken = each(0..runs.size)
+  follows_kill = each(false, true)
+  with_tool(() => {
+    for index, (command, views) in runs {
+      counted = read_file("out") else ""
+      var has_counted = false
+      if index == broken {
+        if follows_kill { kill_after(views) }
+        has_counted = simulate(() => run_command(command, input: lines(views))).exit_code == 0
+        expect (read_file_bytes("out") else []).starts_with(counted)
+      }
+
+      // A run may have counted just before it broke, and then this one adds nothing.
+      if not has_counted {
+        again = run_command(command, input: lines(views))
+        match again.exit_code {
+          0 => expect tallied(again.stderr, "accepted_views") == views.size
+          1 => expect index == broken and tallied(again.stderr, "refused_lines") == views.size
+          else => expect index == 2 and broken == 2 and again.stderr.contains("finished")
+        }
+      }
+
+      power_loss()
+    }
+
+    expect read_file("out") == store_for(runs.flat_map(run => run.1))
+    expect_no_run(carry_on, 2, "the state is finished")
   })
 }

@@ -13,6 +13,8 @@ fn sample() -> State {
   }
 }
 
+fn running() -> State { State { ..sample(), phase: :running } }
+
 test "a state reads back as it was saved" (
   phase: Phase,
   gap: Period,
@@ -22,7 +24,7 @@ test "a state reads back as it was saved" (
 ) {
   state = State { phase, gap, lateness, store, held: [only] }
   state.save("held")
-  expect load(open("held")) == state
+  expect load(open("held")).state == state
 }
 
 test "a state is refused if any byte is changed, or if it's cut or added to" {
@@ -52,11 +54,23 @@ test "other runs are kept out before and after a state is saved and locked" {
   sample().save("held")
   _old = open("held")
   expect open("held") fails io.Error { reason: :busy, .. }
-  _new = sample().save_and_lock("held", is_new: false)
+  _new = running().save_and_lock("held", is_new: false)
   expect open("held") fails io.Error { reason: :busy, .. }
 }
 
 test "a new state doesn't replace one that another run has just made" {
   sample().save("held")
-  expect sample().save_and_lock("held", is_new: true) fails io.Error { reason: :exists, .. }
+  expect running().save_and_lock("held", is_new: true) fails io.Error { reason: :exists, .. }
+}
+
+test "the largest note reads back if one of its copies is spoiled, but not if both are" {
+  var journal = running().save_and_lock("held", is_new: true)
+  for at in [1 << 54, 1 << 55] { journal.note(at, List.filled(5000, u8(255))) }
+
+  var contents = io.read("held")
+  spoiled = each(0, 1)
+  contents[journal.slots_at + spoiled * slot_bytes + 20] ^= 1
+  expect decode(contents)?.uncounted == journal.additions
+  contents[journal.slots_at + (1 - spoiled) * slot_bytes + 20] ^= 1
+  expect decode(contents) is none
 }

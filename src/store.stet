@@ -3,7 +3,9 @@ import backoff
 import io
 import json
 import tasks
+import ./additions { Additions }
 import ./fingerprint { Fingerprint, Mismatch }
+import ./state { Journal }
 import ./visit { Visit }
 
 // With the backoff's doubling pauses, this rides out about ten seconds of trouble.
@@ -13,6 +15,7 @@ const max_attempts = 8
 pub unique type Store {
   log: io.Appender,
   delay: Duration,
+  pub journal: Journal? = none,  // where each write is noted first, if the run has a state
   pub readonly count: Size = 0,
   pub readonly view_count: Size = 0,
 }
@@ -31,13 +34,30 @@ pub fn Store.create(path: Path, delay: Duration) -> Store {
 }
 
 // Opens the store that earlier runs left as `counted`. Fails if another run has the file, or with a
-// Mismatch if it isn't that store.
-pub fn Store.reopen(path: Path, delay: Duration, counted: Fingerprint) -> Store {
+// Mismatch if it isn't that store. If the last run didn't count, this removes what it added.
+pub fn Store.reopen(
+  path: Path,
+  delay: Duration,
+  counted: Fingerprint,
+  uncounted: Additions? = none,
+) -> Store {
   // Opening a missing file would create it.
   if io.stat(path) is none { fail io.error(path, :missing) }
-  log = io.open_appender(path, wait: 0s)
+  var log = io.open_appender(path, wait: 0s)
   counted.check(log.file)
-  if log.size > counted.size { fail Mismatch.added_to(counted.size) }
+  extra = log.size - counted.size
+  if extra > 0 and not (uncounted is some(additions) and additions.explains(log.file)) {
+    fail Mismatch.added_to(counted.size)
+  }
+
+  if uncounted is not none {
+    log.cut_to(counted.size)
+    log.sync()
+    Log.line(
+      "visits: the last run didn't count: removed the {extra} bytes that it added to the store"
+    )
+  }
+
   Store { log, delay }
 }
 
@@ -78,6 +98,7 @@ fn Store.write(edit self, lines: Str) {
 
   // Whatever a failed attempt left would be a second copy.
   @log.cut_to(@log.synced_size)
+  if edit @journal is some(journal) { journal.note(@log.size, lines) }
   @log.add(lines)
   @log.sync()
 }

@@ -3,10 +3,11 @@ import io
 import time
 import ./fingerprint { Fingerprint }
 import ./pipeline { Settings }
-import ./state { State }
+import ./state { Loaded, State }
 import ./store { Store }
 import ./views { View }
 import ./watermark { Period }
+import ./worker { Outcome }
 
 // The wrong gap or lateness comes with the right one.
 pub type Problem =
@@ -36,7 +37,6 @@ pub unique type Turn {
   pub store: Store,
   pub readonly carried: List<View>,
   state_path: Path,
-  state_file: io.File,
   settings: Settings,
 }
 
@@ -52,7 +52,7 @@ pub fn Turn.begin(state_path: Path, store_path: Path, delay: Duration, settings:
 fn begin_first(state_path: Path, store_path: Path, delay: Duration, settings: Settings) -> Turn {
   // The store comes first, so that a crash can't leave a state without one.
   had_store = io.exists(store_path) catch e { fail Problem.in_store("{e}") }
-  store = Store.create(store_path, delay) catch e {
+  var store = Store.create(store_path, delay) catch e {
     if e.reason is :exists {
       fail Problem.in_store("a first run needs one that's new or empty")
     }
@@ -61,7 +61,7 @@ fn begin_first(state_path: Path, store_path: Path, delay: Duration, settings: Se
   }
 
   first = state_of(settings, :running, Fingerprint {}, [])
-  state_file = first.save_and_lock(state_path, is_new: true) catch e {
+  store.journal = first.save_and_lock(state_path, is_new: true) catch e {
     // The next run can use an empty store too, so it does no harm if this fails.
     if not had_store {
       remove_unused_store(state_path, store_path) catch _ {}
@@ -70,7 +70,7 @@ fn begin_first(state_path: Path, store_path: Path, delay: Duration, settings: Se
     fail Problem.in_state("{e}")
   }
 
-  Turn { store, carried: [], state_path, state_file, settings }
+  Turn { store, carried: [], state_path, settings }
 }
 
 // A save that fails may still have made the state, which then needs its store.
@@ -80,16 +80,19 @@ fn remove_unused_store(state_path: Path, store_path: Path) {
 
 fn carry_on(state_path: Path, store_path: Path, delay: Duration, settings: Settings) -> Turn {
   old_file = state.open(state_path) catch e { fail Problem.in_state("{e}") }
-  var saved = state.load(old_file) catch e { fail Problem.in_state("{e}") }
+  Loaded { state: saved, uncounted } =
+    take (state.load(old_file) catch e { fail Problem.in_state("{e}") })
   check_can_follow(saved, settings)
-  store = Store.reopen(store_path, delay, saved.store) catch e { fail Problem.in_store("{e}") }
+  var store = Store.reopen(store_path, delay, saved.store, uncounted) catch e {
+    fail Problem.in_store("{e}")
+  }
 
-  saved.phase = :running
-  state_file = saved.save_and_lock(state_path, is_new: false) catch e {
+  running = State { ..saved, phase: :running }
+  store.journal = running.save_and_lock(state_path, is_new: false) catch e {
     fail Problem.in_state("{e}")
   }
 
-  Turn { store, carried: take saved.held, state_path, state_file, settings }
+  Turn { store, carried: take running.held, state_path, settings }
 }
 
 fn check_can_follow(saved: State, settings: Settings) {
@@ -98,11 +101,17 @@ fn check_can_follow(saved: State, settings: Settings) {
   if settings.lateness != saved.lateness { fail Problem.wrong_lateness(saved.lateness) }
 }
 
-// Makes the run count. `held` is none if it finished the open visits, which closes the state.
-pub fn Turn.commit(edit self, held: List<View>?) {
+// Makes the run count, unless a write failed. If it finished the open visits, this closes the
+// state.
+pub fn Turn.commit(edit self, outcome: Outcome) {
+  if outcome.store_error is some(e) {
+    if @store.journal?.has_failed == true { fail Problem.in_state("{e}") }
+    fail Problem.in_store("{e}")
+  }
+
   stored = @store.fingerprint() catch e { fail Problem.in_store("{e}") }
-  phase: state.Phase = if held is none { :finished } else { :resting }
-  state_of(@settings, phase, stored, held else []).save(@state_path) catch e {
+  phase: state.Phase = if outcome.held is none { :finished } else { :resting }
+  state_of(@settings, phase, stored, outcome.held else []).save(@state_path) catch e {
     fail Problem.in_state("{e}")
   }
 }
