@@ -1,11 +1,12 @@
 // These tests run the real main on a simulated machine.
 import json
 import server/scenarios {
-  CommandResult, becomes_true, consistently, power_loss, read_file, read_file_bytes, run_command,
-  set_disk_fault, start_command, wait, write_file,
+  CommandResult, becomes_true, checkpoint, consistently, move_clock, power_loss, read_file,
+  read_file_bytes, run_command, set_disk_fault, start_command, wait, write_file,
 }
+import tasks
 import ./model
-import ./samples { view }
+import ./samples { minute, view }
 import ./views { Name, View }
 import ./visit { Visit }
 
@@ -736,5 +737,154 @@ test "whatever breaks a run, running it again gives the store of one whole run" 
 
     expect read_file("out") == store_for(runs.flat_map(run => run.1))
     expect_no_run(carry_on, 2, "the state is finished")
+  })
+}
+
+// A line of the input, which may end its run. Ids, devices and times are few, so that they clash.
+data DrawnLine { id: Few, device: Few, user: Few?, step: Few, is_back: Bool, ends_run_with: Few? }
+type Few = Int where 1 <= it <= 4
+type DrawnLines = List<DrawnLine> where it.size <= 12
+
+test "however the lines are divided, each run stores what's due and holds the rest" (
+  drawn: DrawnLines,
+) with scenarios {
+  with_tool(() => {
+    var all = List<View>(), accepted = List<View>(), newest = 100
+    var run_start = 0, accepted_before = 0, stored_before = 0
+    for line in drawn {
+      at = newest + if line.is_back { -5 * line.step } else { 10 * line.step }
+      arrival = View {
+        ..view("d{line.device}", at, line.user.map(n => Name("u{n}"))),
+        id: "{line.id}",
+      }
+
+      all.push(arrival)
+      is_repeat = accepted.any(other => other.id == arrival.id and other.at >= minute(newest - 10))
+      if accepted.is_empty() or (at >= newest - 10 and not is_repeat) {
+        newest = if accepted.is_empty() { at } else { max(newest, at) }
+        accepted.push(arrival)
+      }
+
+      lanes = line.ends_run_with else continue
+      due = model.visits(accepted, 30m).filter(visit => visit.end + 30m < minute(newest) - 10m)
+      expect_run(
+        "--lanes {lanes}",
+        lines(all[run_start..]),
+        accepted: accepted.size - accepted_before,
+        refused: (all.size - run_start) - (accepted.size - accepted_before),
+        visits: due.size - stored_before,
+        held: accepted.size - due.sum(visit => visit.views.size),
+      )
+      expect stored_visits() == due
+      (run_start, accepted_before, stored_before) = (all.size, accepted.size, due.size)
+    }
+
+    _ = run_command("{carry_on} --finish", input: lines(all[run_start..]))
+    _ = run_command("build --store whole", input: lines(all))
+    expect read_file("out") == read_file("whole") and read_file("out") == store_for(accepted)
+  })
+}
+
+test "a signal holds the open visits, even with --finish, and the run counts" with scenarios {
+  option = each("", "--finish")
+  with_tool(() => {
+    process = start_command("{carry_on} {option} --store-delay 1m")
+    process.type_text(lines(first_hour()) + `{"id":"half a li`)
+    wait(1s)
+    process.signal(:term)
+    if each(false, true) { process.close_input() }
+    expect process.wait_for_exit(5m) == 143
+    expect process.stderr()
+      == "visits: accepted_views=3 refused_lines=0 stored_visits=1 held_views=2\n"
+
+    power_loss()
+    expect_run("--finish", lines(second_hour()), accepted: 2, refused: 0, visits: 2, held: 0)
+    expect stored() == "a0 | c50 | b45 d70 d95"
+  })
+}
+
+test "a signal after the end of the input doesn't stop --finish" with scenarios {
+  with_tool(() => {
+    process = start_command("{carry_on} --finish --store-delay 1m")
+    process.type_text(lines(first_hour()))
+    process.close_input()
+    wait(1s)
+    process.signal(:term)
+    expect process.wait_for_exit(5m) == 143 and stored() == "a0 | b45 | c50"
+    expect_no_run(carry_on, 2, "the state is finished")
+  })
+}
+
+test "--finish has no effect if the input can't be read" with scenarios {
+  with_tool(() => {
+    expect_run("", lines(first_hour()), accepted: 3, refused: 0, visits: 1, held: 2)
+    result = run_command("{carry_on} --finish .")
+    expect result.exit_code == 2
+      and result.stderr.contains("held_views=2\nvisits: can't read the input")
+    expect_run("", "", accepted: 0, refused: 0, visits: 0, held: 2)
+  })
+}
+
+test "held views are kept though the clock has gone back" with scenarios {
+  with_tool(() => {
+    recent = View { ..view("a", 0), at: Moment.from_ms(checkpoint().at) }
+    expect_run("", lines([recent]), accepted: 1, refused: 0, visits: 0, held: 1)
+    move_clock(-1h)
+    expect_run("--finish", "", accepted: 0, refused: 0, visits: 1, held: 0)
+  })
+}
+
+test "a failed write says which file was at fault, and the run doesn't count" with scenarios {
+  // The state is synced twice before each write to the store, and again when it's replaced.
+  faults: List<(Int, Text)> = [(0, "state"), (2, "store"), (4, "state")]
+  (good_syncs, culprit) = each(faults)
+  with_tool(() => {
+    process = start_command(carry_on)
+    wait(1s)
+    set_disk_fault(:error_after(good_syncs))
+    process.type_text(lines(first_hour()))
+    process.close_input()
+    expect process.wait_for_exit(1m) == 3
+    expect process.stderr().contains("this run has to be repeated: can't use the {culprit}")
+
+    set_disk_fault(:ok)
+    expect run_command(carry_on, input: lines(first_hour())).exit_code == 0 and stored() == "a0"
+  })
+}
+
+test "a state or a store that another run is using is refused" with scenarios {
+  with_tool(() => {
+    if each(false, true) { expect run_command(carry_on).exit_code == 0 }
+    process = start_command(carry_on)
+    wait(1s)
+    expect_no_run(carry_on, 3, "can't use the state")
+    expect_no_run("build --store other --state held", 3, "can't use the state")
+    expect_no_run("build --store out --state other", 3, "can't use the store")
+    expect_no_run("build --store out", 3, "can't start a new store")
+    expect read_file("other") is none
+
+    process.close_input()
+    expect process.wait_for_exit(1s) == 0
+  })
+}
+
+test "of runs that start together, each counts whole or is refused" with scenarios {
+  has_state = each(false, true)
+  with_tool(() => {
+    if has_state { expect run_command(carry_on).exit_code == 0 }
+
+    // The twin is as good as the store, so only the state's lock keeps that run apart.
+    write_file("twin", "")
+    stores = ["out", "out", "twin"]
+    views = [view("a", 0), view("b", 0), view("c", 0)]
+    exit_codes = simulate(only: [], () => tasks.map_index(3, i => {
+      run_command("build --store {stores[i]} --state held", input: lines([views[i]])).exit_code
+    }))
+
+    expect exit_codes.all(code => code is 0 | 3) and exit_codes.has(0)
+
+    expect run_command("build --store twin --state held --finish").exit_code == 0
+    counted = [0, 1, 2].filter(i => exit_codes[i] == 0).map(i => views[i])
+    expect read_file("twin") == store_for(counted)
   })
 }

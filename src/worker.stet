@@ -120,10 +120,9 @@ fn read_blocks(file: Path?, put: fn(take Block) -> Bool) -> Bool {
   }
 
   // Ctrl-C stops a pipe's writer too, and that looks like the end of the input.
-  has_ended = not tasks.is_canceled()
+  if tasks.is_canceled() { return false }
   last = splitter.finish()
-  if not last.is_empty() { _ = put(last) }
-  has_ended
+  last.is_empty() or put(last)
 }
 
 fn build_visits(
