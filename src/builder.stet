@@ -62,6 +62,8 @@ pub spec fn Builder.held(self, id: Text) -> Int {
 
 // The views that aren't yet in a finished visit, in no particular order.
 pub fn Builder.held_views(self) -> List<View> {
+  claim every id: Text { copies(result, id) == @held(id) }
+
   var views = @joiner.held_views()
   for partition in @partitions {
     views.extend(partition.inbox)

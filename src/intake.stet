@@ -56,9 +56,22 @@ pub fn Intake.new(lateness: Duration) -> Intake { Intake { lateness } }
 // that are still within the lateness, in order of event time. Returns none if they can't be that.
 // They aren't admitted again, since the clock or an id that was reused could now get one refused.
 pub fn Intake.resume(lateness: Duration, held: [View]) -> Intake? {
+  claim if result is some(intake) { intake.accepted == held and intake.lateness == lateness }
+
   newest = held.last()?.at
   var recent_ids = Set<Text>(), receipts = Heap<Receipt>()
   for at, view in held {
+    invariant every j in 0..at {
+      every i in 0..j { held[i].is_before(held[j]) }
+    }
+
+    invariant is_heap(receipts.items(), Receipt.is_before)
+    invariant every id: Text {
+      receipts.items().count(each => each.id == id) == if recent_ids.has(id) { 1 } else { 0 }
+    }
+
+    invariant are_recent(receipts.items(), held[..at], watermark_of(newest, lateness))
+
     if at > 0 and not held[at - 1].is_before(view) { return none }
     if watermark_of(newest, lateness).has_passed(view.at) { continue }
     if not recent_ids.add(view.id) { return none }

@@ -55,6 +55,8 @@ pub spec fn Joiner.held(self, id: Text) -> Int {
 }
 
 pub fn Joiner.held_views(self) -> List<View> {
+  claim every id: Text { copies(result, id) == @held(id) }
+
   var views = List<View>()
   for stretch in @closed.unordered() { views.extend(stretch.views) }
   for _, visit in @open { views.extend(visit.views) }

@@ -93,6 +93,8 @@ pub spec fn Lane.held(self, id: Text) -> Int {
 }
 
 pub fn Lane.held_views(self) -> List<View> {
+  claim every id: Text { copies(result, id) == @held(id) }
+
   var views = copy @waiting.unordered()
   for _, stretch in @open { views.extend(stretch.views) }
   views

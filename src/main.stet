@@ -73,6 +73,9 @@ fn build(options: Build) -> u8 {
 }
 
 fn build_alone(options: Build, settings: Settings) -> u8 {
+  // Without a state, no visit is left open.
+  claim every worker.run returned outcome { outcome.held is none }
+
   var store = Store.create(options.store.path(), options.store_delay) catch e {
     return io.report(exit_write_failed, "visits: can't start a new store: {e}")
   }
@@ -84,6 +87,10 @@ fn build_alone(options: Build, settings: Settings) -> u8 {
 
 // A signal stops only the reading, so it cancels neither the start nor the commit.
 fn build_with_state(options: Build, settings: Settings, state: Path) -> u8 {
+  // A run that's refused reads no input, and any other has counted unless it exits with 3.
+  claim if Turn.begin failed _ { worker.run never called and result >= 2 }
+  claim if worker.run called { (result == 3) == not Turn.commit returned _ }
+
   var turn = tasks.uncanceled(forever, () => {
     Turn.begin(state, options.store.path(), options.store_delay, settings)
   }) catch problem {

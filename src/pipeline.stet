@@ -51,9 +51,25 @@ pub fn Pipeline.new(settings: Settings) -> Pipeline {
 // And they make the same visits without the finished ones: if two stretches on a device run
 // together once one between them is gone, they're one person's within the gap, so they were joined.
 pub fn Pipeline.resume(settings: Settings, held: [View]) -> Pipeline? {
+  // So each of them will be in exactly one visit, or held again.
+  claim if result is some(pipeline) {
+    pipeline.intake.accepted == held
+      and pipeline.finished.is_empty()
+      and pipeline.gap() == settings.gap
+      and pipeline.intake.lateness == settings.lateness
+  }
+
   intake = try Intake.resume(settings.lateness, held)
   var builder = Builder.new(settings.lanes, settings.gap)
-  for view in held { builder.add(view) }
+  for at, view in held {
+    invariant builder.added == held[..at]
+      and builder.watermark is :start
+      and builder.gap() == settings.gap
+    invariant every id: Text { builder.held(id) == copies(held[..at], id) }
+
+    builder.add(view)
+  }
+
   Pipeline { intake, builder }
 }
 
@@ -91,6 +107,11 @@ pub fn Pipeline.advance(edit self) -> List<Visit> {
 
 // Returns the views of the visits that are still open, in order of event time.
 pub fn Pipeline.suspend(take self) -> List<View> {
+  // Every accepted view is either in exactly one finished visit, or held.
+  claim every id: Text {
+    listings(old @finished, id) + copies(result, id) == copies((old @intake).accepted, id)
+  }
+
   var held = @builder.held_views()
   held.sort_with(View.is_before)
   held

@@ -41,9 +41,17 @@ pub fn Store.reopen(
   counted: Fingerprint,
   uncounted: Additions? = none,
 ) -> Store {
+  // Nothing that counted is ever removed, and nothing at all unless the last run didn't count.
+  claim before io.Appender.cut_to(_, size) {
+    size == counted.size and uncounted is not none and Fingerprint.check returned _
+  }
+
+  claim if succeeds { result.log.size == counted.size }
+
   // Opening a missing file would create it.
   if io.stat(path) is none { fail io.error(path, :missing) }
   var log = io.open_appender(path, wait: 0s)
+  if log.size < counted.size { fail Mismatch.cut_short }
   counted.check(log.file)
   extra = log.size - counted.size
   if extra > 0 and not (uncounted is some(additions) and additions.explains(log.file)) {
@@ -93,6 +101,11 @@ fn Store.write(edit self, lines: Str) {
   }
 
   claim @count == old @count
+
+  // Recovery has to know of each write, or it would take the lines for somebody else's.
+  claim before io.Appender.add(log, added) {
+    (old @journal) is none or Journal.note(_, log.size, added) returned _
+  }
 
   if @delay > 0s and tasks.sleep(@delay) is not :woke { fail @log.file.error(:canceled) }
 

@@ -79,6 +79,18 @@ fn remove_unused_store(state_path: Path, store_path: Path) {
 }
 
 fn carry_on(state_path: Path, store_path: Path, delay: Duration, settings: Settings) -> Turn {
+  // The store isn't touched for a state that's finished, or that has another gap or lateness.
+  claim before Store.reopen(_, _, counted, _) {
+    any state.load returned loaded {
+      loaded.state.phase is not :finished
+        and loaded.state.gap == settings.gap
+        and loaded.state.lateness == settings.lateness
+        and loaded.state.store == counted
+    }
+  }
+
+  claim before State.save_and_lock(_, _, _) { Store.reopen returned _ }
+
   old_file = state.open(state_path) catch e { fail Problem.in_state("{e}") }
   Loaded { state: saved, uncounted } =
     take (state.load(old_file) catch e { fail Problem.in_state("{e}") })
@@ -104,6 +116,16 @@ fn check_can_follow(saved: State, settings: Settings) {
 // Makes the run count, unless a write failed. If it finished the open visits, this closes the
 // state.
 pub fn Turn.commit(edit self, outcome: Outcome) {
+  // The state is replaced only once the store has all the rest, and keeps just what the run held.
+  claim before State.save(next, _) {
+    outcome.store_error is none
+      and io.Appender.sync returned _
+      and (next.phase is :finished) == (outcome.held is none)
+      and next.held == (outcome.held else [])
+  }
+
+  claim succeeds == io.save returned _
+
   if outcome.store_error is some(e) {
     if @store.journal?.has_failed == true { fail Problem.in_state("{e}") }
     fail Problem.in_store("{e}")

@@ -54,6 +54,11 @@ pub fn run(
   claim every read_input returned stop { result.read_error == stop.error() }
   claim every wind_up returned held { result.held == held }
 
+  // Open visits that a later run could add to are never finished.
+  claim (result.held is none)
+    == (finishing is :on_any_stop
+      or (finishing is :on_end_of_input and read_input returned :end_of_input))
+
   queue.Queue<Block>.new(max_waiting_blocks).with_handle(blocks => {
     queue.Queue<Visit>.new(max_waiting_visits).with_handle(visits => {
       (store_error, outcome) = tasks.all(
