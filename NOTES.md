@@ -64,7 +64,10 @@ None.
 - A first run fixes the gap and the lateness as soon as it has made the state, even if it then
   doesn't count. From then on the store has to be there, even if it's empty.
 - A run says that the one before it didn't count even if there's nothing to remove from the store.
+  It removes that before it writes the state, so it may do so and then fail on the state.
 - A run that fails while it writes still prints its tally, though what it stored will be removed.
+- A state that's read-only gives exit code 3, even if it's finished.
+- Standard input that's redirected from the state counts as naming it as the input.
 - A store is known by its contents and not by its name, so it and its state can be moved or copied.
 - Of several reasons to refuse a run, it gives the first of these: the options, a missing input, a
   state that can't be used, one that's finished, the gap and the lateness, and the store.
