@@ -80,12 +80,13 @@ fn remove_unused_store(state_path: Path, store_path: Path) {
 
 fn carry_on(state_path: Path, store_path: Path, delay: Duration, settings: Settings) -> Turn {
   // The store isn't touched for a state that's finished, or that has another gap or lateness.
-  claim before Store.reopen(_, _, counted, _) {
+  claim before Store.reopen(_, _, counted, additions) {
     any state.load returned loaded {
       loaded.state.phase is not :finished
         and loaded.state.gap == settings.gap
         and loaded.state.lateness == settings.lateness
         and loaded.state.store == counted
+        and loaded.uncounted == additions
     }
   }
 
