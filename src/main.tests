@@ -705,6 +705,7 @@ test "recovering removes nothing that another wrote, even after a first run" wit
 }
 
 test "whatever breaks a run, running it again gives the store of one whole run" with scenarios {
+  set_time_limit(120s)
   runs: List<(Text, List<View>)> = [
     (carry_on, first_hour()),
     (carry_on, second_hour()),
