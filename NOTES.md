@@ -1,7 +1,9 @@
 # Notes
 
 ## Open questions
-None.
+- May `--refused` name the store or the state? The ticket says that the option changes no exit code
+  while its file can be written, but refused lines would ruin either file (rules 1 and 11). So for
+  now that's a wrong option, with exit code 2.
 
 ## Rules that must always hold
 1. Every accepted view belongs to exactly one visit, and every refused line is reported.
@@ -22,6 +24,10 @@ None.
     either in exactly one stored visit or held, and stays so through a power cut.
 11. Recovering never loses or doubles a view, and never changes what a run that counted had stored.
 12. A run that's refused reads no input, and leaves the state and the store as they were.
+13. After a run with `--refused` that exits with 0 or 1, that file has gained one line for each that
+    was refused, as it came and in the order of the input, and no other. What it held stays.
+14. While the file of refused lines can be written, `--refused` changes nothing in the store, the
+    reports, the tally or the exit code. If it can't, the run says so, and doesn't count.
 
 ## Other rules that a user would notice
 - A device stays signed in until it pauses for more than the gap, or until somebody else signs in on
@@ -69,5 +75,15 @@ None.
 - A state that's read-only gives exit code 3, even if it's finished.
 - Standard input that's redirected from the state counts as naming it as the input.
 - A store is known by its contents and not by its name, so it and its state can be moved or copied.
-- Of several reasons to refuse a run, it gives the first of these: the options, a missing input, a
-  state that can't be used, one that's finished, the gap and the lateness, and the store.
+- Of several reasons to refuse a run, it gives the first of these: the options, a missing input, the
+  file of refused lines, a state that can't be used, one that's finished, the gap and the lateness,
+  and the store. So a run that's refused for its state or its store may have made that file.
+- A line that's too long is copied whole to the file of refused lines, as it arrives. If a signal or
+  unreadable input cuts it short, what had been read is kept, with a newline.
+- Refused lines are synced as they're written, so those of a run that counted survive a power cut.
+  A write is tried 8 times, as one to the store is.
+- If a write of refused lines fails for good, a run without `--state` still stores the views that it
+  had accepted, and `--finish` has no effect.
+- The file of refused lines has to be a regular file that can be read too. It may be the input.
+- Runs may share a file of refused lines. Each locks it while it writes, and from the first part of
+  a line to the last. Opening it, and each try at a write, waits up to ten seconds for the lock.
