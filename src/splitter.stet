@@ -30,5 +30,12 @@ pub fn Splitter.add(edit self, chunk: [u8]) -> Block {
   block
 }
 
+// Returns what `add` would drop from the start of this chunk. That's more of a line that's over the
+// limit, with its newline if it ends here.
+pub fn Splitter.overflow(self, chunk: [u8]) -> [u8] {
+  if not @is_skipping { return [] }
+  if chunk.find('\n') is some(at) { chunk[..at + 1] } else { chunk }
+}
+
 // Returns the input's last line, if it had no newline and hasn't been returned already.
 pub fn Splitter.finish(take self) -> Block { @unfinished }
