@@ -7,6 +7,7 @@ import sockets
 import tasks
 import ./builder { LaneCount }
 import ./pipeline { Settings }
+import ./refused
 import ./store { Store }
 import ./traffic
 import ./turn { Problem, Turn }
@@ -28,6 +29,7 @@ data Build {
   store: cli.File,           // the file for the visits, which is new unless a state carries on
   state: cli.File?,          // keep the open visits in this file, for the next run
   finish: Bool,              // store the open visits at the end of the input, and close the state
+  refused: cli.File?,        // add each refused line to the end of this file
   lanes: LaneCount = 4,      // how many lanes to spread the devices across
   gap: Period = 30m,         // a longer pause ends a visit
   lateness: Period = 10m,    // how far a view may be behind the newest
@@ -65,6 +67,13 @@ fn build(options: Build) -> u8 {
     check_present(file.path()) catch e { return report_unreadable(e) }
   }
 
+  // This comes before the state and the store, which a run that's refused leaves as they were.
+  if options.refused is some(file) {
+    tasks.uncanceled(forever, () => refused.prepare(file.path())) catch e {
+      return io.report(exit_write_failed, "visits: can't open the file for refused lines: {e}")
+    }
+  }
+
   settings = Settings { lanes: options.lanes, gap: options.gap, lateness: options.lateness }
   match options.state {
     some(state) => build_with_state(options, settings, state.path())
@@ -80,8 +89,10 @@ fn build_alone(options: Build, settings: Settings) -> u8 {
     return io.report(exit_write_failed, "visits: can't start a new store: {e}")
   }
 
-  outcome = worker.run(options.file?.path(), settings, [], :on_any_stop, edit store)
+  (input, refused_path) = (options.file?.path(), options.refused?.path())
+  outcome = worker.run(input, refused_path, settings, [], :on_any_stop, edit store)
   Log.line(tally_line(outcome.tally, store))
+  log_copy_error(outcome)
   report_outcome(outcome)
 }
 
@@ -98,12 +109,14 @@ fn build_with_state(options: Build, settings: Settings, state: Path) -> u8 {
   }
 
   finishing: Finishing = if options.finish { :on_end_of_input } else { :in_later_run }
-  outcome = worker.run(options.file?.path(), settings, turn.carried, finishing, edit turn.store)
+  (input, refused_path) = (options.file?.path(), options.refused?.path())
+  outcome = worker.run(input, refused_path, settings, turn.carried, finishing, edit turn.store)
   var failure: Problem? = none
   tasks.uncanceled(forever, () => turn.commit(outcome)) catch problem { failure = problem }
 
   held_views = turn.carried.size + outcome.tally.accepted - turn.store.view_count
   Log.line("{tally_line(outcome.tally, turn.store)} held_views={held_views}")
+  log_copy_error(outcome)
   if failure is some(problem) {
     return io.report(exit_write_failed, "visits: this run has to be repeated: {problem}")
   }
@@ -115,11 +128,17 @@ fn tally_line(tally: Tally, store: Store) -> LogLine {
   "visits: accepted_views={tally.accepted} refused_lines={tally.refused} stored_visits={store.count}"
 }
 
+// A full disk may fail the store too, and then both are reported.
+fn log_copy_error(outcome: Outcome) {
+  if outcome.copy_error is some(e) { Log.line("visits: can't write the refused lines: {e}") }
+}
+
 fn report_outcome(outcome: Outcome) -> u8 {
   if outcome.store_error is some(e) {
     return io.report(exit_write_failed, "visits: the store failed, and lacks some visits: {e}")
   }
 
+  if outcome.copy_error is not none { return exit_write_failed }
   if outcome.read_error is some(e) { return report_unreadable(e) }
   if outcome.tally.refused > 0 { exit_lines_refused } else { 0 }
 }
@@ -127,7 +146,7 @@ fn report_outcome(outcome: Outcome) -> u8 {
 fn report_problem(problem: Problem) -> u8 {
   exit_code = match problem {
     :finished | :wrong_gap(_) | :wrong_lateness(_) => exit_wrong_option
-    :in_state(_) | :in_store(_) => exit_write_failed
+    :in_state(_) | :in_store(_) | :lost_lines => exit_write_failed
   }
 
   io.report(exit_code, "visits: {problem}")

@@ -1,8 +1,8 @@
 // These tests run the real main on a simulated machine.
 import json
 import server/scenarios {
-  CommandResult, becomes_true, checkpoint, consistently, move_clock, power_loss, read_file,
-  read_file_bytes, run_command, set_disk_fault, start_command, wait, write_file,
+  CommandResult, becomes_true, checkpoint, consistently, main_host, move_clock, power_loss,
+  read_file, read_file_bytes, run_command, set_disk_fault, start_command, wait, write_file,
 }
 import tasks
 import ./model
@@ -887,5 +887,125 @@ test "of runs that start together, each counts whole or is refused" with scenari
     expect run_command("build --store twin --state held --finish").exit_code == 0
     counted = [0, 1, 2].filter(i => exit_codes[i] == 0).map(i => views[i])
     expect read_file("twin") == store_for(counted)
+  })
+}
+
+const keep_refused = "--refused bad"
+
+// Checks a run's exit code, and the start of its closing tally.
+fn expect_tally(command: Str, input: Str, accepted: Int, refused: Int, visits: Int) {
+  result = run_command(command, input: input)
+  expect result.exit_code == if refused == 0 { 0 } else { 1 }
+  expect result.stdout == ""
+  expect result.stderr.contains(
+    "accepted_views={accepted} refused_lines={refused} stored_visits={visits}"
+  )
+}
+
+test "the refused lines of several runs gather in one file, and can be fed in again"
+    with scenarios {
+  kept = sent(0, "kiosk", "2024-05-01T09:00:00Z")
+  second = sent(2, "phone", "2024-05-01T10:30:00Z")
+  late = sent(3, "phone", "2024-05-01T10:19:59Z").replace("\n", "\r\n")
+  last = sent(5, "tablet", "2024-05-01T10:40:00Z")
+  with_tool(() => {
+    write_file("bad", kept.trim_end())
+    first_input = sent(1, "phone", "2024-05-01T10:00:00Z") + "{second}{late}\n{second}not json\n"
+    expect_tally("build --store a {keep_refused}", first_input, accepted: 2, refused: 3, visits: 1)
+    expect_tally("build bad --store b", "", accepted: 3, refused: 1, visits: 2)
+
+    next_input = sent(4, "phone", "2024-05-01T11:00:00Z") + last.trim_end()
+    expect_run(keep_refused, next_input, accepted: 1, refused: 1, visits: 0, held: 1)
+    expect_tally("build bad --store d", "", accepted: 4, refused: 1, visits: 3)
+    expect read_file("bad") == "{kept}{late}{second}not json\n{last}"
+  })
+}
+
+test "the file of refused lines is made even if nothing is refused" with scenarios {
+  input = sent(1, "phone", "2024-05-01T10:00:00Z") + "\n" + sent(2, "phone", "2024-05-01T10:30:00Z")
+  with_tool(() => {
+    expect_tally("build --store a {keep_refused}", input, accepted: 2, refused: 0, visits: 1)
+    expect_tally("build bad --store b", "", accepted: 0, refused: 0, visits: 0)
+    expect read_file("bad") == ""
+  })
+}
+
+test "if the file of refused lines can't be opened, the run is refused" with scenarios {
+  command = each("build --store out", carry_on)
+  path = each("nowhere/bad.jsonl", ".")
+  with_tool(() => {
+    if each(false, true) { kill_after(first_hour()) }
+    expect_no_run("{command} --refused {path}", 3, "can't open the file for refused lines")
+  })
+}
+
+test "a refused line is copied while the input is open and the store is busy" with scenarios {
+  with_tool(() => {
+    process = start_command("build --store out --store-delay 1m {keep_refused}")
+    process.type_text(lines(first_hour()) + "{byte_order_mark}[]\r\nhalf a li")
+    expect becomes_true(1s, () => read_file("bad") == "{byte_order_mark}[]\r\n")
+
+    process.signal(:term)
+    expect process.wait_for_exit(5m) == 143 and read_file("bad") == "{byte_order_mark}[]\r\n"
+  })
+}
+
+test "a line that's too long is copied as it arrives, and a signal ends it" with scenarios {
+  start = padded("a", 1_048_577)
+  with_tool(() => {
+    process = start_command("build --store out {keep_refused}")
+    process.type_text(start)
+    expect becomes_true(1s, () => read_file("bad") == start)
+
+    process.type_text("more")
+    expect becomes_true(1s, () => read_file("bad") == "{start}more")
+
+    process.signal(:term)
+    expect process.wait_for_exit(1m) == 143 and read_file("bad") == "{start}more\n"
+  })
+}
+
+test "a copy that fails for good stops the run, and the accepted views are stored" with scenarios {
+  with_tool(() => {
+    process = start_command("build --store out {keep_refused}")
+    wait(1s)
+    main_host().edit_disk(disk => disk.denied = ["bad"])
+    process.type_text(lines(first_hour()) + "[]\n")
+    expect process.wait_for_exit(1m) == 3
+    expect process.stderr().contains("stored_visits=3\nvisits: can't write the refused lines")
+    expect stored() == "a0 | b45 | c50"
+  })
+}
+
+test "a run whose copy fails doesn't count, and finishes no visit early" with scenarios {
+  option = each("", "--finish")
+
+  // A last line without a newline is taken in only after the others have had their visits stored.
+  (last_line, uncounted) = each(("[]\n", ""), ("[]", "a0"))
+  input = lines(first_hour()) + last_line
+  with_tool(() => {
+    process = start_command("{carry_on} {option} {keep_refused}")
+    wait(1s)
+    main_host().edit_disk(disk => disk.denied = ["bad"])
+    process.type_text(input)
+    process.close_input()
+    expect process.wait_for_exit(1m) == 3 and stored() == uncounted
+    expect process.stderr().contains("visits: can't write the refused lines")
+    expect process.stderr().contains("this run has to be repeated")
+
+    expect_tally("{carry_on} --refused other", input, accepted: 3, refused: 1, visits: 1)
+    expect stored() == "a0" and read_file("other") == "[]\n"
+  })
+}
+
+test "a full disk is reported for both the refused lines and the store" with scenarios {
+  with_tool(() => {
+    process = start_command("build --store out {keep_refused}")
+    wait(1s)
+    set_disk_fault(:full)
+    process.type_text(lines(first_hour()) + "[]\n")
+    expect process.wait_for_exit(1m) == 3
+    expect process.stderr().contains("can't write the refused lines")
+    expect process.stderr().contains("the store failed")
   })
 }

@@ -16,6 +16,7 @@ pub type Problem =
   | wrong_lateness(Period)
   | in_state(LogLine)
   | in_store(LogLine)
+  | lost_lines
 
 pub Problem is Shown {
   fn text(self) -> LogLine {
@@ -25,6 +26,7 @@ pub Problem is Shown {
       :wrong_lateness(lateness) => "--lateness has to be {as_option(lateness)}, as in the first run"
       :in_state(cause) => "can't use the state: {cause}"
       :in_store(cause) => "can't use the store: {cause}"
+      :lost_lines => "some refused lines weren't kept"
     }
   }
 }
@@ -131,6 +133,8 @@ pub fn Turn.commit(edit self, outcome: Outcome) {
     if @store.journal?.has_failed == true { fail Problem.in_state("{e}") }
     fail Problem.in_store("{e}")
   }
+
+  if outcome.copy_error is not none { fail Problem.lost_lines }
 
   stored = @store.fingerprint() catch e { fail Problem.in_store("{e}") }
   phase: state.Phase = if outcome.held is none { :finished } else { :resting }

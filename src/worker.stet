@@ -6,6 +6,7 @@ import parallel
 import queue
 import tasks
 import ./pipeline { Pipeline, Settings }
+import ./refused { RefusedFile }
 import ./splitter { Block, Splitter }
 import ./store { Store }
 import ./views { Arrival, View }
@@ -14,7 +15,7 @@ import ./visit { Visit }
 // This counts a carriage return, but not the newline.
 const max_line_bytes = 1_048_576
 
-const max_waiting_blocks = 16
+const max_waiting_pieces = 16
 
 // The store takes all that are waiting in one write, so the slower it is, the more each write
 // holds.
@@ -35,14 +36,25 @@ table should_finish(finishing: Finishing, stop: Stop) -> Bool {
 }
 
 // `held` is the views of the open visits, or none if those were finished.
-pub data Outcome { tally: Tally, held: List<View>?, read_error: io.Error?, store_error: io.Error? }
+pub data Outcome {
+  tally: Tally,
+  held: List<View>?,
+  read_error: io.Error?,
+  store_error: io.Error?,
+  copy_error: io.Error?,  // from the file of refused lines
+}
+
+// Some of the input. Overflow is more of a line that was too long, and is only there to be copied.
+type Piece = lines(Block) | overflow(List<u8>)
 
 type Line = blank | view(Arrival) | malformed(json.Error) | too_long
 
 // Reads standard input if there's no file. A cancel stops only the reading. However the reading
 // ends, the views that were accepted are stored or held. `carried` is what the last run held.
+// The refused lines are copied to `refused_path`, if there is one.
 pub fn run(
   file: Path?,
+  refused_path: Path?,
   settings: Settings,
   carried: [View],
   finishing: Finishing,
@@ -50,16 +62,18 @@ pub fn run(
 ) -> Outcome {
   // The outcome hides nothing that a task reported.
   claim every store_visits returned failure { result.store_error == failure }
-  claim every build_visits returned tally { result.tally == tally }
+  claim every build_visits returned built { (result.tally, result.copy_error) == built }
   claim every read_input returned stop { result.read_error == stop.error() }
   claim every wind_up returned held { result.held == held }
 
   // Open visits that a later run could add to are never finished.
   claim (result.held is none)
     == (finishing is :on_any_stop
-      or (finishing is :on_end_of_input and read_input returned :end_of_input))
+      or (finishing is :on_end_of_input
+        and read_input returned :end_of_input
+        and result.copy_error is none))
 
-  queue.Queue<Block>.new(max_waiting_blocks).with_handle(blocks => {
+  queue.Queue<Piece>.new(max_waiting_pieces).with_handle(pieces => {
     queue.Queue<Visit>.new(max_waiting_visits).with_handle(visits => {
       (store_error, outcome) = tasks.all(
         () => {
@@ -67,19 +81,31 @@ pub fn run(
 
           // If the store gave up, the others may still be waiting for room or for input.
           queue.close(visits)
-          queue.close(blocks)
+          queue.close(pieces)
           tasks.cancel_siblings()
           failure
         },
         () => {
           var pipeline = Pipeline.resume(settings, carried) else panic("a run held these views")
-          (tally, stop) = tasks.all(
-            () => tasks.uncanceled(forever, () => build_visits(blocks, visits, edit pipeline)),
-            () => read_input(file, blocks),
+          ((tally, copy_error), stop) = tasks.all(
+            () => {
+              built = tasks.uncanceled(forever, () => {
+                build_visits(pieces, visits, edit pipeline, refused_path)
+              })
+
+              // If a copy failed, the reader may still be waiting for room or for input.
+              queue.close(pieces)
+              tasks.cancel_siblings()
+              built
+            },
+            () => read_input(file, refused_path is not none, pieces),
           )
-          held = wind_up(visits, pipeline, should_finish(finishing, stop))
+
+          // After a failed copy, the last lines that were read may not have been taken in.
+          is_final = should_finish(finishing, if copy_error is none { stop } else { :canceled })
+          held = wind_up(visits, pipeline, is_final)
           queue.close(visits)
-          Outcome { tally, held, read_error: stop.error(), store_error: none }
+          Outcome { tally, held, read_error: stop.error(), store_error: none, copy_error }
         },
       )
       Outcome { ..outcome, store_error }
@@ -91,7 +117,11 @@ fn Stop.error(self) -> io.Error? {
   if self is :unreadable(cause) { cause } else { none }
 }
 
-fn read_input(file: Path?, blocks: fn(take queue.Request<Block>) -> queue.Response<Block>) -> Stop {
+fn read_input(
+  file: Path?,
+  wants_overflow: Bool,
+  pieces: fn(take queue.Request<Piece>) -> queue.Response<Piece>,
+) -> Stop {
   // Only a cancel may end the reading early without a report, and it never passes for the end.
   claim every read_blocks failed e { e.reason is :canceled or result.error() is not none }
   claim (result is :end_of_input) == read_blocks returned true
@@ -101,76 +131,97 @@ fn read_input(file: Path?, blocks: fn(take queue.Request<Block>) -> queue.Respon
   // Lines that have been taken from a pipe can't be read again, so a cancel mustn't drop them.
   has_ended = read_blocks(
     file,
-    block => tasks.uncanceled(forever, () => queue.put(blocks, block)),
+    wants_overflow,
+    piece => tasks.uncanceled(forever, () => queue.put(pieces, piece)),
   ) catch e {
     if e.reason is not :canceled { stop = :unreadable(e) }
     false
   }
 
-  queue.close(blocks)
+  queue.close(pieces)
   if has_ended { :end_of_input } else { stop }
 }
 
 // Passes lines on as soon as they're whole or too long, until `put` returns false. A batching
 // LineReader would hold a live stream's lines back until it had a full batch. Returns whether it
 // got to the end of the input.
-fn read_blocks(file: Path?, put: fn(take Block) -> Bool) -> Bool {
+fn read_blocks(file: Path?, wants_overflow: Bool, put: fn(take Piece) -> Bool) -> Bool {
   claim fails == (io.reader_or_stdin failed _ or io.Reader.next failed _)
 
   var input = io.reader_or_stdin(file), splitter = Splitter.new(max_line_bytes)
   while input.next() is some(chunk) {
+    overflow = splitter.overflow(chunk)
+    if wants_overflow and not overflow.is_empty() and not put(:overflow(overflow)) { return false }
     block = splitter.add(chunk)
-    if not block.is_empty() and not put(block) { return false }
+    if not block.is_empty() and not put(:lines(block)) { return false }
     if tasks.is_canceled() { return false }
   }
 
   // Ctrl-C stops a pipe's writer too, and that looks like the end of the input.
   if tasks.is_canceled() { return false }
   last = splitter.finish()
-  last.is_empty() or put(last)
+  last.is_empty() or put(:lines(last))
 }
 
+// Stops early if refused lines can't be copied, and returns why.
 fn build_visits(
-  blocks: fn(take queue.Request<Block>) -> queue.Response<Block>,
+  pieces: fn(take queue.Request<Piece>) -> queue.Response<Piece>,
   visits: fn(take queue.Request<Visit>) -> queue.Response<Visit>,
   edit pipeline: Pipeline,
-) -> Tally {
+  refused_path: Path?,
+) -> (Tally, io.Error?) {
   // Each finished visit is passed on once.
   claim after Pipeline.advance returned finished { put_all(_, finished) called }
   claim put_all.calls.size == Pipeline.advance.calls.size
 
   // A view that the intake refuses is reported, and every report is counted.
   claim after Pipeline.add failed _ { Tally.refuse called }
-  claim result.refused == Tally.refuse.calls.size
+  claim result.0.refused == Tally.refuse.calls.size
 
   var tally = Tally {}, line_number = 0
-  while queue.pop_many(blocks, max_waiting_blocks) is :ok(batch) {
+  var refused_file = refused_path.map(path => RefusedFile.new(path))
+  while queue.pop_many(pieces, max_waiting_pieces) is :ok(batch) {
     invariant tally.refused == Tally.refuse.calls.size
 
     now = Clock.now()
-    for lines in take parallel.map(batch, block => parse_block(block)) {
-      for line in take lines {
+    var copies = List<u8>()
+    for at, lines in take parallel.map(batch, piece => piece.parse()) {
+      var refused_at = List<Size>()
+      for index, line in take lines {
         line_number += 1
-        match take line {
-          :blank => {}
-          :malformed(cause) => tally.refuse(line_number, "{cause}")
-          :too_long => tally.refuse(line_number, "the line is too long (over 1,048,576 bytes)")
+        reason: LogLine = match take line {
+          :blank => continue
+          :malformed(cause) => "{cause}"
+          :too_long => "the line is too long (over 1,048,576 bytes)"
           :view(Arrival { view, received }) => {
-            pipeline.add(view, now, received) catch refusal {
-              tally.refuse(line_number, refusal.message)
-              continue
-            }
-
+            pipeline.add(view, now, received)
             tally.accepted += 1
+            continue
+          } catch refusal {
+            refusal.message
           }
         }
+
+        tally.refuse(line_number, reason)
+        refused_at.push(index)
       }
+
+      if refused_file is not none { copies.append(batch[at].refused_bytes(refused_at)) }
     }
 
-    if not put_all(visits, pipeline.advance()) { return tally }
+    // This comes first, so that it doesn't wait for a slow store.
+    if edit refused_file is some(file) {
+      file.add(copies) catch e { return (tally, e) }
+    }
+
+    if not put_all(visits, pipeline.advance()) { break }
   }
 
-  tally
+  if edit refused_file is some(file) {
+    file.end_line() catch e { return (tally, e) }
+  }
+
+  (tally, none)
 }
 
 // Either finishes the open visits, or returns their views.
@@ -195,8 +246,21 @@ fn wind_up(
   none
 }
 
-fn parse_block(block: [u8]) -> List<Line> {
+fn Piece.parse(self) -> List<Line> {
+  :lines(block) = self else return []
   (block.strip_suffix("\n") else block).split('\n').map(line => parse_line(line))
+}
+
+// The lines at these indexes, each with its newline if it has one. Overflow is always refused.
+fn Piece.refused_bytes(self, indexes: [Size]) -> List<u8> {
+  match self {
+    :overflow(rest) => rest
+    :lines(_) if indexes.is_empty() => []
+    :lines(block) => {
+      lines = block.split('\n').list()
+      indexes.flat_map(at => concat([lines[at], if at + 1 < lines.size { "\n" } else { "" }]))
+    }
+  }
 }
 
 fn parse_line(line: [u8]) -> Line {

@@ -7,7 +7,7 @@ with Fs, Disk, FileInfo, FileControl = FakeDisk.new()
 fn run_on(input: Path, finishing: Finishing) -> (Int, Text?) {
   settings = Settings { lanes: 2, gap: 30m, lateness: 10m }
   var store = Store.create("out", 0s)
-  outcome = run(input, settings, [view("a", 0)], finishing, edit store)
+  outcome = run(input, none, settings, [view("a", 0)], finishing, edit store)
   (store.count, outcome.held.map(held => ids(held)))
 }
 
