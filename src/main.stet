@@ -57,7 +57,7 @@ fn build(options: Build) -> u8 {
   claim if check_present failed _ { result == 2 }
   claim if Store.create failed _ { result == 3 }
 
-  if clash_with_state(options) is some(message) {
+  if (clash_with_state(options) else clash_with_refused(options)) is some(message) {
     return cli.report(cli.invalid("visits", message))
   }
 
@@ -156,6 +156,17 @@ fn clash_with_state(options: Build) -> LogLine? {
   state = (try options.state).path()
   if is_one_file(state, options.store.path()) { return "--state and --store name the same file" }
   if is_one_file(state, options.file?.path() else "/dev/stdin") { return "--state names the input" }
+  none
+}
+
+// The input may be that file, since it's read only as far as it went when it was opened.
+fn clash_with_refused(options: Build) -> LogLine? {
+  path = (try options.refused).path()
+  if is_one_file(path, options.store.path()) { return "the refused lines can't go in the store" }
+  if is_one_file(path, (try options.state).path()) {
+    return "the refused lines can't go in the state"
+  }
+
   none
 }
 

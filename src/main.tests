@@ -1009,3 +1009,28 @@ test "a full disk is reported for both the refused lines and the store" with sce
     expect process.stderr().contains("the store failed")
   })
 }
+
+test "the refused lines can't go in the store or the state, whether or not those exist"
+    with scenarios {
+  spelling = each("", "./")
+  message = "the refused lines can't go in the"
+  with_tool(() => {
+    if each(false, true) { expect run_command(carry_on).exit_code == 0 }
+    expect_no_run("build --store out --refused {spelling}out", 2, "{message} store")
+    expect_no_run("{carry_on} --refused {spelling}out", 2, "{message} store")
+    expect_no_run("{carry_on} --refused {spelling}held", 2, "{message} state")
+  })
+}
+
+test "the file of refused lines may be the input, unless that's missing" with scenarios {
+  command = "build bad --store out {keep_refused}"
+  with_tool(() => {
+    expect_no_run(command, 2, "can't read the input")
+    expect read_file("bad") is none
+
+    input = "[]\n" + json.encode(view("a", 0))
+    write_file("bad", input)
+    expect_tally(command, "", accepted: 1, refused: 1, visits: 1)
+    expect read_file("bad") == "{input}\n[]\n"
+  })
+}
