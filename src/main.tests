@@ -378,14 +378,14 @@ table Route   | piece_size: Int? {
 
 type LongLayout = List<(LineKind, Length)> where it.size <= 3
 
-fn run_by(route: Route, input: Str) -> (Int?, Text) {
+fn run_by(route: Route, input: Str, options: Str = "") -> (Int?, Text) {
   piece_size = route.piece_size else {
     write_file("in", input)
-    result = run_command("build in --store out")
+    result = run_command("build in --store out {options}")
     return (result.exit_code, result.stderr)
   }
 
-  process = start_command("build --store out")
+  process = start_command("build --store out {options}")
   for piece in input.bytes.chunks(piece_size) {
     process.type_text(piece.utf8_lossy())
     wait(1ms)
@@ -1032,5 +1032,114 @@ test "the file of refused lines may be the input, unless that's missing" with sc
     write_file("bad", input)
     expect_tally(command, "", accepted: 1, refused: 1, visits: 1)
     expect read_file("bad") == "{input}\n[]\n"
+  })
+}
+
+// The lines of the input that the log reports as refused, each with one newline.
+fn reported_lines(input: [u8], log: Str) -> List<u8> {
+  var reported = List<u8>()
+  for index, line in input.split('\n').list() {
+    if log.contains("line {index + 1} refused") { reported.append(concat([line, "\n"])) }
+  }
+
+  reported
+}
+
+data ShortLine { kind: LineKind, minutes: Few, has_mark: Bool, has_return: Bool }
+type ShortLines = List<ShortLine> where it.size <= 8
+
+test "--refused copies just the lines that are reported, and changes nothing else" (
+  drawn: ShortLines,
+  has_last_ending: Bool,
+  has_state: Bool,
+) with scenarios {
+  // Some of the views are repeats, and some are late. A malformed line isn't even UTF-8.
+  written = drawn.map(line => {
+    contents: List<u8> = match line.kind {
+      :view => json.encode(view("a", 7 * line.minutes)).bytes
+      :empty => []
+      :spaces => " \t".bytes
+      :malformed => [0xff, 0, u8(line.minutes)]
+    }
+
+    mark = if line.has_mark { byte_order_mark } else { "" }
+    concat([mark, contents, if line.has_return { "\r" } else { "" }])
+  })
+
+  input = concat([written.join("\n".bytes), if has_last_ending { "\n" } else { "" }])
+  with_tool(() => {
+    write_file("in", input)
+    plain =
+      run_command("build in --store plain {if has_state { "--state plain_held" } else { "" }}")
+    command = if has_state { carry_on } else { "build --store out" }
+    expect run_command("{command} in {keep_refused}") == plain
+    expect both_files() == (read_file_bytes("plain_held"), read_file_bytes("plain"))
+    expect read_file_bytes("bad") == reported_lines(input, plain.stderr)
+  })
+}
+
+test "a refused line is copied whole, whatever its length and however it arrives" (
+  layout: LongLayout,
+  route: Route,
+  has_last_ending: Bool,
+) with scenarios {
+  set_time_limit(120s)
+  var input = "", expected = "", views = List<View>()
+  for index, (kind, length) in layout {
+    text = match kind {
+      :view => json.encode(view("a", index))
+      :empty | :spaces => ""
+      :malformed => "[{index}]"
+    }
+
+    line = padded(text, length.bytes - 1) + "\r\n"
+    input.add(line)
+    if length is :over | :far_over or kind is :malformed {
+      expected.add(line)
+    } else if kind is :view {
+      views.push(view("a", index))
+    }
+  }
+
+  if not has_last_ending { _ = input.pop() }
+  with_tool(() => {
+    (exit_code, log) = run_by(route, input, keep_refused)
+    expect read_file("bad") == expected and expected.bytes == reported_lines(input, log)
+    expect exit_code == if expected.is_empty() { 0 } else { 1 }
+    expect read_file("out") == store_for(views)
+  })
+}
+
+test "whatever fails, a run that counts has kept its refused lines through a power cut"
+    with scenarios {
+  set_time_limit(120s)
+  input = "[1]\n" + lines(first_hour()) + "[2]"
+  with_tool(() => {
+    expect run_command("{carry_on} {keep_refused}", input: "[0]").exit_code == 1
+    write_file("in", input)
+    result = simulate(() => run_command("{carry_on} in {keep_refused}"))
+    power_loss()
+    kept = read_file_bytes("bad") else []
+    expect kept.starts_with("[0]\n")
+
+    // A run that counted holds its views, and has read as far as they go.
+    has_counted = tallied(run_command(carry_on).stderr, "held_views") > 0
+    if has_counted { expect kept.starts_with("[0]\n[1]\n") }
+    if result.exit_code is 0 | 1 { expect has_counted and kept == "[0]\n[1]\n[2]\n".bytes }
+  })
+}
+
+test "runs that share a file of refused lines each add all of theirs, in order" with scenarios {
+  inputs = ["a", "b", "c"].map(name => "{name}1\n{name}2\n{name}3")
+  with_tool(() => {
+    exit_codes = simulate(only: [], () => tasks.map_index(3, i => {
+      run_command("build --store out{i} {keep_refused}", input: inputs[i]).exit_code
+    }))
+
+    kept = read_file("bad") else ""
+    expect exit_codes == [1, 1, 1] and kept.count("\n") == 9
+    for input in inputs {
+      expect kept.lines().filter(line => line.starts_with(input[..1])) == input.lines()
+    }
   })
 }
