@@ -1,0 +1,53 @@
+#!/bin/sh
+# Has the built program, $PROGRAM, keep its refused lines, with real files, pipes and locks.
+set -e
+
+# Runs a command, and checks that it exits with this code.
+exits_with() {
+  expected=$1
+  shift
+  code=0
+  "$@" 2> log || code=$?
+  [ "$code" = "$expected" ]
+}
+
+# Many of these views are late, and the option changes nothing but its own file.
+"$PROGRAM" generate --shoppers 100000 --max-delay 15m > views
+exits_with 1 "$PROGRAM" build views --store plain
+mv log plain_log
+exits_with 1 "$PROGRAM" build views --store store --refused bad
+cmp plain store
+cmp plain_log log
+awk 'NR == FNR { if ($2 == "line") refused[$3] = 1; next } FNR in refused' log views | cmp - bad
+
+# A file that's fed in again may take its own refused lines, and the run still ends.
+sed 's/^/x/' bad > own
+cat own own > twice
+cp own redirected
+exits_with 1 "$PROGRAM" build own --store own_store --refused own
+exits_with 1 "$PROGRAM" build --store own_store --refused redirected < redirected
+cmp twice own
+cmp twice redirected
+
+# Runs that share a file keep each line whole, though it's far over the limit.
+long_line() {
+  head -c "$2" /dev/zero | tr '\0' "$1"
+  echo
+}
+
+for letter in a b c; do
+  long_line "$letter" 20000000 | "$PROGRAM" build --store "$letter" --refused shared 2> /dev/null &
+done
+wait
+[ "$(tr -s abc < shared | sort | tr '\n' ' ')" = "a b c " ]
+[ "$(wc -c < shared)" = 60000003 ]
+
+long_line a 300000000 | exits_with 1 "$PROGRAM" build --store empty --refused long
+long_line a 300000000 | cmp - long
+
+# A link doesn't hide that the file is the store.
+ln store hard_link
+exits_with 2 "$PROGRAM" build views --store store --refused hard_link
+ln -s other link
+exits_with 2 "$PROGRAM" build views --store other --refused link
+[ ! -e other ]
