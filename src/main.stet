@@ -47,15 +47,32 @@ Generate is cli.Cli
 Build is cli.Cli { file as "FILE" }
 
 fn build(options: Build) -> u8 {
-  // The exit code never hides a failure of the store or the input, or a refused line.
+  // The exit code never hides a failure of the store, the copying or the input, or a refused line.
   claim every worker.run returned outcome {
     (outcome.store_error is none or result == 3)
+      and (outcome.copy_error is none or result == 3)
       and (outcome.read_error is none or result >= 2)
       and (outcome.tally.refused == 0 or result >= 1)
   }
 
   claim if check_present failed _ { result == 2 }
   claim if Store.create failed _ { result == 3 }
+
+  // If refused lines would have nowhere to go, no input is read and no store or state is opened.
+  claim if refused.prepare failed _ {
+    result == 3
+      and worker.run never called
+      and Store.create never called
+      and Turn.begin never called
+  }
+
+  claim before worker.run(_, refused_path, _, _, _, _) {
+    if options.refused is none {
+      refused_path is none
+    } else {
+      refused_path is not none and refused.prepare returned _
+    }
+  }
 
   if (clash_with_state(options) else clash_with_refused(options)) is some(message) {
     return cli.report(cli.invalid("visits", message))

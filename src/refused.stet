@@ -23,6 +23,12 @@ pub fn RefusedFile.new(path: Path) -> RefusedFile { RefusedFile { path } }
 // Adds lines, of which the last may be left for later calls to finish. They survive a power cut
 // once this returns.
 pub fn RefusedFile.add(edit self, lines: [u8]) {
+  claim before RefusedFile.write(_, written) {
+    written == lines and not RefusedFile.write returned _
+  }
+
+  claim if succeeds { lines.is_empty() or RefusedFile.write returned _ }
+
   if lines.is_empty() { return }
 
   backoff.retry_any_failure(() => @write(lines), max_attempts)
@@ -36,6 +42,12 @@ pub fn RefusedFile.end_line(edit self) {
 }
 
 fn RefusedFile.write(edit self, lines: [u8]) {
+  // Nothing that the file held is removed, and the lines are synced at its end.
+  claim before io.Appender.cut_to(log, size) { size == log.synced_size }
+  claim if succeeds {
+    @turn is some(log) and log.added.ends_with(lines) and log.synced_size == log.size
+  }
+
   // A failed attempt keeps its turn, so that what it left can be removed.
   if @turn is some(failed) and not @is_mid_line and has_left_nothing(failed, @path) { @turn = none }
   if @turn is none { @turn = io.open_appender(@path, wait: turn_wait) }

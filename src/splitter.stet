@@ -11,12 +11,16 @@ pub type Splitter {
 }
   // Memory doesn't grow with the length of a line.
   claim @unfinished.size <= @max_line_bytes
+  claim not @is_skipping or @unfinished.is_empty()
 
 pub fn Splitter.new(max_line_bytes: Size) -> Splitter { Splitter { max_line_bytes } }
 
 // Returns the lines that this chunk completes or takes over the limit, which may be none.
 pub fn Splitter.add(edit self, chunk: [u8]) -> Block {
   claim @max_line_bytes == old @max_line_bytes and result.size <= @max_line_bytes + chunk.size
+
+  // Each byte is overflow, in the block or still to come, and they stay in order.
+  claim (old self).overflow(chunk) + result + @unfinished == old @unfinished + chunk
 
   kept = if @is_skipping { chunk.cut('\n').1 else return [] } else { chunk }
   whole = if kept.find_last('\n') is some(at) { at + 1 } else { 0 }

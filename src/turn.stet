@@ -122,6 +122,7 @@ pub fn Turn.commit(edit self, outcome: Outcome) {
   // The state is replaced only once the store has all the rest, and keeps just what the run held.
   claim before State.save(next, _) {
     outcome.store_error is none
+      and outcome.copy_error is none
       and io.Appender.sync returned _
       and (next.phase is :finished) == (outcome.held is none)
       and next.held == (outcome.held else [])

@@ -178,6 +178,10 @@ fn build_visits(
   claim after Pipeline.add failed _ { Tally.refuse called }
   claim result.0.refused == Tally.refuse.calls.size
 
+  // A failed copy is never hidden, and nothing is copied after it.
+  claim (result.1 is none) == RefusedFile.add never failed
+  claim before RefusedFile.add(_, _) { refused_path is not none and RefusedFile.add never failed }
+
   var tally = Tally {}, line_number = 0
   var refused_file = refused_path.map(path => RefusedFile.new(path))
   while queue.pop_many(pieces, max_waiting_pieces) is :ok(batch) {
