@@ -91,7 +91,7 @@ test "runs that share the file never split each other's lines" {
       var file = RefusedFile.new("bad")
       for part in [letter, letter, "{letter}\n"] {
         file.add(part)
-        _ = tasks.sleep(1s)
+        _ = tasks.sleep(1ms)
       }
     })
   })
