@@ -624,6 +624,21 @@ test "a visit carries on through several runs, until one finishes it" with scena
   })
 }
 
+test "a file that's fed in twice counts a view once, though it was sent again with a new time"
+    with scenarios {
+  input = lines([
+    in_may("1", "a", "10:00:00"),
+    in_may("1", "a", "10:00:05"),
+    in_may("2", "a", "10:10:03"),
+  ])
+  with_tool(() => {
+    write_file("in", input)
+    expect_run("in", "", accepted: 2, refused: 1, visits: 0, held: 2)
+    expect_run("in --finish", "", accepted: 0, refused: 3, visits: 1, held: 0)
+    expect stored() == "1 2"
+  })
+}
+
 test "a default gap or lateness has to match the first run's too" with scenarios {
   option = each("--gap", "--lateness")
   length = each("5m", "0s", "1h30m", "1m0.5s")
