@@ -79,6 +79,13 @@ pub fn Pipeline.add(edit self, take view: View, now: Moment, received: Moment? =
   claim succeeds == (old @intake).should_accept(old view, now, received)
   claim @finished == old @finished
 
+  // Copies of a view that are dated within the gap of each other never both count.
+  claim if succeeds {
+    every earlier in (old @intake).accepted {
+      earlier.id != (old view).id or (old view).at > earlier.at + @gap()
+    }
+  }
+
   // A refused view leaves no trace, so it can't make another view late or use up its id.
   claim if fails { identical(self, old self) }
 

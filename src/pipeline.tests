@@ -202,6 +202,34 @@ test "suspending and resuming with any lanes changes no refusal and no visit" (s
   expect divided.finish() == whole.finish()
 }
 
+test "copies within the gap of each other count at most once, however often they're fed in" (
+  seed: Int,
+) {
+  var rng = random.new(seed)
+  var people = crowd(edit rng)
+  for original in copy people.views {
+    shift = min(people.gap, pick([0s, 1us, people.tick, people.tick * 15], edit rng))
+    people.views.push(View { ..original, device: "d{rng.below(6)}", at: original.at + shift })
+  }
+
+  input = people.delayed(6, edit rng)
+  lateness = people.tick * pick([0, 2, 4, 30], edit rng)
+  settings = Settings { lanes: 2, gap: people.gap, lateness }
+  var pipeline = Pipeline.new(settings), finished = List<Visit>()
+
+  // Each run starts from the top, and may be stopped anywhere.
+  for stop in [rng.below(input.size + 1), rng.below(input.size + 1), input.size, input.size] {
+    for arrival in input[..stop] { _ = answer(edit pipeline, arrival) }
+    finished.append(pipeline.advance())
+    pipeline = resumed(pipeline, settings)
+  }
+
+  finished.append(pipeline.finish())
+  counted = finished.flat_map(visit => visit.views)
+  expect Set.of(counted).size == counted.size
+  expect finished == replay(input.map(view => Arrival { view }), settings, 1).visits
+}
+
 fn answer(edit pipeline: Pipeline, arrival: View) -> Text {
   pipeline.add(arrival, minute(1_000_000)) catch refusal { return refusal.name }
   "accepted"
