@@ -23,11 +23,14 @@
 10. A run with `--state` counts whole or not at all. After each that counts, every accepted view is
     either in exactly one stored visit or held, and stays so through a power cut.
 11. Recovering never loses or doubles a view, and never changes what a run that counted had stored.
+    The limit is that a copy dated more than the gap after the first may count again.
 12. A run that's refused reads no input, and leaves the state and the store as they were.
 13. After a run with `--refused` that exits with 0 or 1, that file has gained one line for each that
     was refused, as it came and in the order of the input, and no other. What it held stays.
 14. While the file of refused lines can be written, `--refused` changes nothing in the store, the
     reports, the tally or the exit code. If it can't, the run says so, and doesn't count.
+15. Copies of a view that are dated within the gap of each other count at most once, however often
+    they're fed in.
 
 ## Other rules that a user would notice
 - A device stays signed in until it pauses for more than the gap, or until somebody else signs in on
@@ -49,8 +52,8 @@
 - Views at the same instant are ordered by id. Times are kept to the microsecond.
 - A visit's id is that of its first view. Visits are stored in order of their ends, then of their
   ids, and then of their starts.
-- Senders have to keep ids unique. The first view to arrive with an id wins, and the id is remembered
-  only until that view's time is beyond the allowed lateness.
+- Senders have to keep ids unique. The first view to be accepted with an id wins. If an older state
+  holds an id twice, both views count, and the id is remembered for as long as the later one is.
 - An empty `id`, `device`, `page` or `user` makes a line malformed, but an empty `source` is direct.
   Blank lines, unknown fields and a byte-order mark at the start of a line are skipped.
 - A line is reported as too long as soon as it passes the limit, without waiting for its end. That

@@ -1,7 +1,7 @@
 // Decides which views are accepted. There's one intake, ahead of the lanes, so that the number of
 // lanes can't change what counts as late.
 import ./views { View, are_distinct }
-import ./watermark { Watermark }
+import ./watermark { Period, Watermark }
 
 // Without this limit, one device with a wrong clock would make every other view late.
 const max_clock_skew = 1m
@@ -12,14 +12,16 @@ pub table Refusal | message: LogLine {
   repeated        | "a view with this id was already accepted"
 }
 
-data Receipt { at: Moment, id: Text }
+// `until` is the gap after the view's time. Its id is remembered until the watermark passes that.
+data Receipt { until: Moment, id: Text }
 
-fn Receipt.is_before(self, other: Receipt) -> Bool { @at < other.at }
+fn Receipt.is_before(self, other: Receipt) -> Bool { @until < other.until }
 
 pub type Intake {
+  pub readonly gap: Period,
   pub readonly lateness: Duration,
   newest: Moment? = none,
-  // An id is forgotten once a second copy of its view would be late anyway.
+  // An id is forgotten once any copy within the gap of its view would be late anyway.
   recent_ids: Set<Text> = Set(),
   receipts: Heap<Receipt> = Heap(),
   pub readonly accepted: ProofOnly<List<View>> = proof_only([]),
@@ -28,41 +30,50 @@ pub type Intake {
   claim are_distinct(@accepted)
   claim every view in @accepted { @newest is some(newest) and view.at <= newest }
   claim @newest is none or any view in @accepted { view.at == @newest }
-  // An id is remembered for just as long as its view is within the lateness.
+  // An id is remembered for just as long as its view is within the gap plus the lateness.
   claim is_heap(@receipts.items(), Receipt.is_before)
   claim every id: Text {
     @receipts.items().count(receipt => receipt.id == id) == if @recent_ids.has(id) { 1 } else { 0 }
   }
-  claim are_recent(@receipts.items(), @accepted, watermark_of(@newest, @lateness))
+  claim are_recent(@receipts.items(), @accepted, @gap, watermark_of(@newest, @lateness))
 
-// Whether the receipts are those of the accepted views that the watermark hasn't passed.
-spec fn are_recent(receipts: [Receipt], accepted: [View], watermark: Watermark) -> Bool {
-  (every receipt in receipts { not watermark.has_passed(receipt.at) })
-    and are_for(receipts, accepted, watermark)
+// Whether the receipts are for just the accepted views whose ids are still to be remembered.
+spec fn are_recent(
+  receipts: [Receipt],
+  accepted: [View],
+  gap: Period,
+  watermark: Watermark,
+) -> Bool {
+  (every receipt in receipts { not watermark.has_passed(receipt.until) })
+    and are_for(receipts, accepted, gap, watermark)
 }
 
-spec fn are_for(receipts: [Receipt], accepted: [View], watermark: Watermark) -> Bool {
+spec fn are_for(receipts: [Receipt], accepted: [View], gap: Period, watermark: Watermark) -> Bool {
   (every receipt in receipts {
-    any view in accepted { view.id == receipt.id and view.at == receipt.at }
+    any view in accepted { view.id == receipt.id and view.at + gap == receipt.until }
   })
     and every view in accepted {
-      watermark.has_passed(view.at) or receipts.has(Receipt { at: view.at, id: view.id })
+      watermark.has_passed(view.at + gap)
+        or any receipt in receipts { receipt.id == view.id and receipt.until >= view.at + gap }
     }
 }
 
-pub fn Intake.new(lateness: Duration) -> Intake { Intake { lateness } }
+pub fn Intake.new(gap: Period, lateness: Duration) -> Intake { Intake { gap, lateness } }
 
 // Carries on from an earlier intake. `held` has some of the views that it accepted, including all
-// that are still within the lateness, in order of event time. Returns none if they can't be that.
+// whose ids it remembered, in order of event time. Returns none if they can't be that.
 // They aren't admitted again, since the clock or an id that was reused could now get one refused.
-pub fn Intake.resume(lateness: Duration, held: [View]) -> Intake? {
-  claim if result is some(intake) { intake.accepted == held and intake.lateness == lateness }
+pub fn Intake.resume(gap: Period, lateness: Duration, held: [View]) -> Intake? {
+  claim if result is some(intake) {
+    intake.accepted == held and intake.gap == gap and intake.lateness == lateness
+  }
 
   newest = held.last()?.at
+  watermark = watermark_of(newest, lateness)
   var recent_ids = Set<Text>(), receipts = Heap<Receipt>()
-  for at, view in held {
-    invariant every j in 0..at {
-      every i in 0..j { held[i].is_before(held[j]) }
+  for at, view in reverse held {
+    invariant every j in at..held.size {
+      every i in max(at - 1, 0)..j { held[i].is_before(held[j]) }
     }
 
     invariant is_heap(receipts.items(), Receipt.is_before)
@@ -70,15 +81,21 @@ pub fn Intake.resume(lateness: Duration, held: [View]) -> Intake? {
       receipts.items().count(each => each.id == id) == if recent_ids.has(id) { 1 } else { 0 }
     }
 
-    invariant are_recent(receipts.items(), held[..at], watermark_of(newest, lateness))
+    invariant are_recent(receipts.items(), held[at..], gap, watermark)
 
     if at > 0 and not held[at - 1].is_before(view) { return none }
-    if watermark_of(newest, lateness).has_passed(view.at) { continue }
-    if not recent_ids.add(view.id) { return none }
-    receipts.push(Receipt { at: view.at, id: view.id }, Receipt.is_before)
+    if watermark.has_passed(view.at + gap) { continue }
+
+    // An older state may hold an id twice, but only once within the lateness. The later view
+    // decides how long it's remembered.
+    if recent_ids.add(view.id) {
+      receipts.push(Receipt { until: view.at + gap, id: view.id }, Receipt.is_before)
+    } else if not watermark.has_passed(view.at) {
+      return none
+    }
   }
 
-  Intake { lateness, newest, recent_ids, receipts, accepted: proof_only(held) }
+  Intake { gap, lateness, newest, recent_ids, receipts, accepted: proof_only(held) }
 }
 
 pub fn Intake.watermark(self) -> Watermark { watermark_of(@newest, @lateness) }
@@ -87,9 +104,11 @@ fn watermark_of(newest: Moment?, lateness: Duration) -> Watermark {
   if newest is some(time) { :at(time - lateness) } else { :start }
 }
 
-// Whether a view with this id was accepted, and is still within the lateness.
+// Whether a view with this id was accepted, and is still within the gap plus the lateness.
 spec fn Intake.remembers(self, id: Text) -> Bool {
-  any view in @accepted { view.id == id and not @watermark().has_passed(view.at) }
+  any view in @accepted {
+    view.id == id and not @watermark().has_passed(view.at + @gap)
+  }
 }
 
 // Whether the view is new, within the allowed lateness, and not from the future.
@@ -121,7 +140,7 @@ pub fn Intake.admit(edit self, view: View, now: Moment, received: Moment? = none
 
   // Time moves only to an accepted view, so a refused one makes no other view late.
   claim @newest == old @newest or (succeeds and @newest == view.at)
-  claim @lateness == old @lateness
+  claim @gap == old @gap and @lateness == old @lateness
 
   if @refusal(view, now, received) is some(reason) { fail reason }
   newest = max(@newest else view.at, view.at)
@@ -129,15 +148,15 @@ pub fn Intake.admit(edit self, view: View, now: Moment, received: Moment? = none
   @newest = newest
   @accepted = proof_only(@accepted + [view])
   @recent_ids.add(view.id)
-  @receipts.push(Receipt { at: view.at, id: view.id }, Receipt.is_before)
+  @receipts.push(Receipt { until: view.at + @gap, id: view.id }, Receipt.is_before)
 
-  while watermark.pop_passed(edit @receipts, Receipt.is_before, each => each.at) is some(receipt) {
+  while watermark.pop_passed(edit @receipts, Receipt.is_before, it => it.until) is some(receipt) {
     invariant is_heap(@receipts.items(), Receipt.is_before)
     invariant every id: Text {
       @receipts.items().count(each => each.id == id) == if @recent_ids.has(id) { 1 } else { 0 }
     }
 
-    invariant are_for(@receipts.items(), @accepted, watermark)
+    invariant are_for(@receipts.items(), @accepted, @gap, watermark)
 
     @recent_ids.swap_remove(receipt.id)
   }

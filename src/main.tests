@@ -639,6 +639,44 @@ test "a file that's fed in twice counts a view once, though it was sent again wi
   })
 }
 
+test "an id is remembered after its view would be late" with scenarios {
+  input = lines([
+    in_may("1", "a", "10:00:00"),
+    in_may("2", "a", "10:11:00"),
+    in_may("1", "a", "10:12:00"),
+  ])
+  with_tool(() => expect_refused(input, 3, "a view with this id was already accepted"))
+}
+
+test "an id is remembered for exactly the gap plus the lateness" with scenarios {
+  input = lines([
+    in_may("1", "a", "10:00:00"),
+    in_may("2", "b", "10:00:00"),
+    in_may("3", "c", "10:40:00"),
+    in_may("1", "a", "10:35:00"),
+    in_may("4", "c", "10:40:00.000001"),
+    in_may("2", "b", "10:36:00"),
+  ])
+  with_tool(() => {
+    expect_refused(input, 4, "a view with this id was already accepted")
+    expect stored() == "1 | 2 | 2 | 3 4"
+  })
+}
+
+test "an id is remembered for as long across runs" with scenarios {
+  options = "--gap 5m --lateness 1m"
+  first = lines([in_may("1", "a", "10:00:00"), in_may("2", "b", "10:06:00")])
+  second = lines([
+    in_may("1", "a", "10:05:00"),
+    in_may("3", "b", "10:07:00"),
+    in_may("1", "c", "10:06:30"),
+  ])
+  with_tool(() => {
+    expect_run(options, first, accepted: 2, refused: 0, visits: 0, held: 2)
+    expect_run("{options} --lanes 1", second, accepted: 2, refused: 1, visits: 1, held: 3)
+  })
+}
+
 test "a default gap or lateness has to match the first run's too" with scenarios {
   option = each("--gap", "--lateness")
   length = each("5m", "0s", "1h30m", "1m0.5s")
@@ -775,7 +813,7 @@ test "however the lines are divided, each run stores what's due and holds the re
       }
 
       all.push(arrival)
-      is_repeat = accepted.any(other => other.id == arrival.id and other.at >= minute(newest - 10))
+      is_repeat = accepted.any(other => other.id == arrival.id and other.at >= minute(newest - 40))
       if accepted.is_empty() or (at >= newest - 10 and not is_repeat) {
         newest = if accepted.is_empty() { at } else { max(newest, at) }
         accepted.push(arrival)

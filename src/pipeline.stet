@@ -18,7 +18,7 @@ pub type Pipeline {
   claim every id: Text {
     @builder.held(id) + listings(@finished, id) == copies(@intake.accepted, id)
   }
-  claim @intake.watermark().follows(@builder.watermark)
+  claim @intake.gap == @builder.gap() and @intake.watermark().follows(@builder.watermark)
   // Any view within the gap of a finished visit's end would be refused as late.
   claim every visit in @finished { @intake.watermark().has_passed(visit.end + @builder.gap()) }
   // A finished visit is one of the whole input's, whatever views are still to come.
@@ -39,7 +39,7 @@ pub fn Pipeline.new(settings: Settings) -> Pipeline {
   claim result.gap() == settings.gap and result.intake.lateness == settings.lateness
 
   Pipeline {
-    intake: Intake.new(settings.lateness),
+    intake: Intake.new(settings.gap, settings.lateness),
     builder: Builder.new(settings.lanes, settings.gap),
   }
 }
@@ -47,9 +47,10 @@ pub fn Pipeline.new(settings: Settings) -> Pipeline {
 // Carries on from what `suspend` returned, with the same gap and lateness but any lanes. Returns
 // none if it can't have returned these views.
 //
-// The views are all that it takes. They include the newest, and every one whose id is remembered.
-// And they make the same visits without the finished ones: if two stretches on a device run
-// together once one between them is gone, they're one person's within the gap, so they were joined.
+// The views are all that it takes. They include the newest, and every one whose id is remembered,
+// since its visit is open for at least that long. And they make the same visits without the
+// finished ones: if two stretches on a device run together once one between them is gone, they're
+// one person's within the gap, so they were joined.
 pub fn Pipeline.resume(settings: Settings, held: [View]) -> Pipeline? {
   // So each of them will be in exactly one visit, or held again.
   claim if result is some(pipeline) {
@@ -59,7 +60,7 @@ pub fn Pipeline.resume(settings: Settings, held: [View]) -> Pipeline? {
       and pipeline.intake.lateness == settings.lateness
   }
 
-  intake = try Intake.resume(settings.lateness, held)
+  intake = try Intake.resume(settings.gap, settings.lateness, held)
   var builder = Builder.new(settings.lanes, settings.gap)
   for at, view in held {
     invariant builder.added == held[..at]

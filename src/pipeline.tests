@@ -70,10 +70,11 @@ test "a device forgets its user between visits" {
 test "visits with the same end and a reused id are in order of their starts" {
   views: List<View> = [
     View { ..view("a", 0), id: "reused" },
-    view("c", 21),
-    View { ..view("b", 22), id: "reused" },
     view("a", 25),
-    view("b", 25),
+    view("c", 51),
+    View { ..view("b", 52), id: "reused" },
+    view("a", 55),
+    view("b", 55),
   ]
   visits = build(views, each(1, 2, 3, 4, 5), batch: each(1, 5)).visits
   expect visits.map(visit => visit.devices[0]) == ["c", "a", "b"]

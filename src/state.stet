@@ -117,7 +117,7 @@ fn State.encode(self) -> List<u8> {
 fn decode(contents: [u8]) -> Loaded? {
   (body, slots) = try unframe(try contents.strip_prefix(signature))
   state = try bytes.try_decode<State>(body)
-  if Intake.resume(state.lateness, state.held) is none { return none }
+  if Intake.resume(state.gap, state.lateness, state.held) is none { return none }
   if slots.size != if state.phase is :running { 2 * slot_bytes } else { 0 } { return none }
   if slots.is_empty() { return Loaded { state, uncounted: none } }
 

@@ -43,6 +43,16 @@ test "a state is refused if it holds a view twice" {
   expect load(open("held")) fails :damaged
 }
 
+test "an older state opens though it holds an id twice within the gap" {
+  older = State {
+    ..sample(),
+    held: [view("a", 0), view("a", 11), View { ..view("a", 12), id: "a0" }],
+  }
+
+  older.save("held")
+  expect load(open("held")).state == older
+}
+
 test "an empty file and one of another kind are told from a damaged state" {
   io.save("held", "")
   expect load(open("held")) fails :empty
