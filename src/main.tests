@@ -251,6 +251,30 @@ test "a slow store holds the builder back, and loses nothing" with scenarios {
   })
 }
 
+test "a slow store doesn't let a fast clock in, to make punctual views late" with scenarios {
+  set_time_limit(120s)
+  delay = each("0s", "10s")
+  with_tool(() => {
+    now = Moment.from_ms(checkpoint().at)
+    process = start_command("build --store out --lateness 1m --store-delay {delay}")
+    process.type_text(lines(List.filled_by(14_000, n => View {
+      ..view("old{n}-", 0),
+      at: now - 35m,
+    })))
+
+    process.type_text(lines([View { ..view("first", 0), at: now }]))
+    wait(1s)
+    process.type_text(lines([View { ..view("fast", 0), at: now + 1s + 75s }]))
+    process.type_text(lines(List.filled_by(10, n => View { ..view("good", n), at: now + 1s })))
+    process.close_input()
+    expect process.wait_for_exit(5m) == 1
+    expect process.stderr().lines() == [
+      "visits: line 14002 refused: {future}",
+      "visits: accepted_views=14011 refused_lines=1 stored_visits=14002",
+    ]
+  })
+}
+
 test "a store that fails while its queue is full stops the run" with scenarios {
   set_time_limit(120s)
   with_tool(() => {
