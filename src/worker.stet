@@ -178,6 +178,9 @@ fn build_visits(
   claim after Pipeline.add failed _ { Tally.refuse called }
   claim result.0.refused == Tally.refuse.calls.size
 
+  // This task waits for the store, so its clock can't say when a line came.
+  claim Clock.now never called
+
   // A failed copy is never hidden, and nothing is copied after it.
   claim (result.1 is none) == RefusedFile.add never failed
   claim before RefusedFile.add(_, _) { refused_path is not none and RefusedFile.add never failed }
