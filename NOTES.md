@@ -14,6 +14,7 @@
    view could still change it.
 5. Two people who sign in never share a visit, even on one device.
 6. A slow store slows the worker and loses nothing. If the store fails for good, the run says so.
+   The limit is that lines which wait unread can't be dated, so live lines need `received` too.
 7. A view that's more than a minute ahead of its `received` changes nothing in the store, wherever it
    comes in the input.
 8. A line that's too long costs only that line, and is reported once. Memory doesn't grow with its
@@ -47,6 +48,7 @@
   count a view twice. After a crash without `--state`, replay the input into a new store.
 - A fast clock may take up to a minute from everybody's lateness. So with `--lateness` under 1m, it
   can get punctual views refused.
+- A line is dated when its last byte is read, even a last line that has no newline.
 - A `received` that's neither a time nor null makes its line malformed. A view that's ahead of its
   `received` is reported as from the future even if it's also late or a repeat.
 - Views at the same instant are ordered by id. Times are kept to the microsecond.

@@ -45,9 +45,10 @@ pub data Outcome {
 }
 
 // Some of the input. Overflow is more of a line that was too long, and is only there to be copied.
-type Piece = lines(Block) | overflow(List<u8>)
+// Lines come with the worker's clock when they were read, since they may then wait for the store.
+type Piece = lines(Block, read_at: Moment) | overflow(List<u8>)
 
-type Line = blank | view(Arrival) | malformed(json.Error) | too_long
+type Line = blank | view(Arrival, read_at: Moment) | malformed(json.Error) | too_long
 
 // Reads standard input if there's no file. A cancel stops only the reading. However the reading
 // ends, the views that were accepted are stored or held. `carried` is what the last run held.
@@ -149,18 +150,20 @@ fn read_blocks(file: Path?, wants_overflow: Bool, put: fn(take Piece) -> Bool) -
   claim fails == (io.reader_or_stdin failed _ or io.Reader.next failed _)
 
   var input = io.reader_or_stdin(file), splitter = Splitter.new(max_line_bytes)
+  var read_at = Clock.now()
   while input.next() is some(chunk) {
+    read_at = Clock.now()
     overflow = splitter.overflow(chunk)
     if wants_overflow and not overflow.is_empty() and not put(:overflow(overflow)) { return false }
     block = splitter.add(chunk)
-    if not block.is_empty() and not put(:lines(block)) { return false }
+    if not block.is_empty() and not put(:lines(block, read_at)) { return false }
     if tasks.is_canceled() { return false }
   }
 
   // Ctrl-C stops a pipe's writer too, and that looks like the end of the input.
   if tasks.is_canceled() { return false }
   last = splitter.finish()
-  last.is_empty() or put(:lines(last))
+  last.is_empty() or put(:lines(last, read_at))
 }
 
 // Stops early if refused lines can't be copied, and returns why.
@@ -190,7 +193,6 @@ fn build_visits(
   while queue.pop_many(pieces, max_waiting_pieces) is :ok(batch) {
     invariant tally.refused == Tally.refuse.calls.size
 
-    now = Clock.now()
     var copies = List<u8>()
     for at, lines in take parallel.map(batch, piece => piece.parse()) {
       var refused_at = List<Size>()
@@ -200,8 +202,8 @@ fn build_visits(
           :blank => continue
           :malformed(cause) => "{cause}"
           :too_long => "the line is too long (over 1,048,576 bytes)"
-          :view(Arrival { view, received }) => {
-            pipeline.add(view, now, received)
+          :view(Arrival { view, received }, read_at) => {
+            pipeline.add(view, read_at, received)
             tally.accepted += 1
             continue
           } catch refusal {
@@ -254,30 +256,31 @@ fn wind_up(
 }
 
 fn Piece.parse(self) -> List<Line> {
-  :lines(block) = self else return []
-  (block.strip_suffix("\n") else block).split('\n').map(line => parse_line(line))
+  :lines(block, read_at) = self else return []
+  (block.strip_suffix("\n") else block).split('\n').map(line => parse_line(line, read_at))
 }
 
 // The lines at these indexes, each with its newline if it has one. Overflow is always refused.
 fn Piece.refused_bytes(self, indexes: [Size]) -> List<u8> {
   match self {
     :overflow(rest) => rest
-    :lines(_) if indexes.is_empty() => []
-    :lines(block) => {
+    :lines(_, _) if indexes.is_empty() => []
+    :lines(block, _) => {
       lines = block.split('\n').list()
       indexes.flat_map(at => concat([lines[at], if at + 1 < lines.size { "\n" } else { "" }]))
     }
   }
 }
 
-fn parse_line(line: [u8]) -> Line {
+fn parse_line(line: [u8], read_at: Moment) -> Line {
   claim (result is :too_long) == (line.size > 1_048_576)
 
   if line.size > max_line_bytes { return :too_long }
 
   // Like the JSON reader, this skips a byte-order mark.
   if (line.strip_prefix("\u{feff}") else line).trim().is_empty() { return :blank }
-  :view(views.parse(line) catch e { return :malformed(e) })
+  arrival = views.parse(line) catch e { return :malformed(e) }
+  :view(arrival, read_at)
 }
 
 fn Tally.refuse(edit self, line_number: Int, reason: LogLine) {
