@@ -1220,3 +1220,13 @@ test "runs that share a file of refused lines each add all of theirs, in order" 
     }
   })
 }
+
+test "a last line that's cut off gets one newline, and so does the file's own" with scenarios {
+  input = lines([in_may("1", "a", "10:00:00"), in_may("2", "b", "12:00:00")]) + `{"id":"cut`
+  with_tool(() => {
+    write_file("bad", "note")
+    command = "build --store out --store-delay 1s {keep_refused}"
+    expect_tally(command, input, accepted: 2, refused: 1, visits: 2)
+    expect read_file("bad") == "note\n" + `{"id":"cut` + "\n"
+  })
+}

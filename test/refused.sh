@@ -45,6 +45,23 @@ wait
 long_line a 300000000 | exits_with 1 "$PROGRAM" build --store empty --refused long
 long_line a 300000000 | cmp - long
 
+# A last line that's cut off doesn't keep another run out while the store is slow.
+view() { echo "{\"id\":\"$1\",\"device\":\"$1\",\"at\":\"2024-05-01T$2:00Z\",\"page\":\"/\"}"; }
+seq 14000 | sed "s|.*|$(view '&' 10:00)|" > cut
+view z 12:00 >> cut
+printf '{"id":"cut' >> cut
+"$PROGRAM" build cut --store slow --refused cut_off --store-delay 7s 2> /dev/null &
+worker=$!
+trap 'kill -KILL "$worker"' EXIT
+while [ ! -s cut_off ]; do
+  kill -0 "$worker"
+  sleep 0.1
+done
+exits_with 0 "$PROGRAM" build /dev/null --store quick --refused cut_off
+echo '{"id":"cut' | cmp - cut_off
+kill -KILL "$worker"
+trap - EXIT
+
 # A link doesn't hide that the file is the store.
 ln store hard_link
 exits_with 2 "$PROGRAM" build views --store store --refused hard_link
