@@ -1042,6 +1042,17 @@ test "a line that's too long is copied as it arrives, and a signal ends it" with
   })
 }
 
+test "visits are stored while a line that's too long is still being copied" with scenarios {
+  with_tool(() => {
+    process = start_command("build --store out {keep_refused}")
+    process.type_text(lines(first_hour()) + padded("a", 1_048_577))
+    expect becomes_true(1s, () => stored() == "a0" and read_file("bad")?.size == 1_048_577)
+
+    process.close_input()
+    expect process.wait_for_exit(1m) == 1
+  })
+}
+
 test "a copy that fails for good stops the run, and the accepted views are stored" with scenarios {
   with_tool(() => {
     process = start_command("build --store out {keep_refused}")
