@@ -91,4 +91,6 @@
   had accepted, and `--finish` has no effect.
 - The file of refused lines has to be a regular file that can be read too. It may be the input.
 - Runs may share a file of refused lines. Each locks it while it writes, and from the first part of
-  a line to the last. Opening it, and each try at a write, waits up to ten seconds for the lock.
+  a line to the last. A line that has been begun there never waits for the store, though a slow
+  store can hold back one that hasn't yet been refused. Opening the file, and each try at a write,
+  waits up to ten seconds for the lock.

@@ -10,7 +10,11 @@ const turn_wait = 10s
 
 // A turn lasts until a line is whole, so that no other run's lines can land inside it. Between
 // turns, the file may be moved away, and is then made again.
-pub unique type RefusedFile { path: Path, turn: io.Appender? = none, is_mid_line: Bool = false }
+pub unique type RefusedFile {
+  path: Path,
+  turn: io.Appender? = none,
+  pub readonly is_mid_line: Bool = false,
+}
 
 // Makes the file if it's missing. Fails if it can't be added to.
 pub fn prepare(path: Path) {
@@ -34,11 +38,6 @@ pub fn RefusedFile.add(edit self, lines: [u8]) {
   backoff.retry_any_failure(() => @write(lines), max_attempts)
   @is_mid_line = not lines.ends_with("\n")
   if not @is_mid_line { @turn = none }
-}
-
-// Ends the last line, if it came without a newline.
-pub fn RefusedFile.end_line(edit self) {
-  if @is_mid_line { @add("\n") }
 }
 
 fn RefusedFile.write(edit self, lines: [u8]) {

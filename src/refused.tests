@@ -20,11 +20,9 @@ test "lines go after what the file holds, and begin on a line of their own" {
   io.save("bad", before)
   var file = RefusedFile.new("bad")
   file.add("")
-  file.end_line()
   expect io.read_text("bad") == before
 
-  for part in ["a\nb", "b", "b\n", "c"] { file.add(part) }
-  file.end_line()
+  for part in ["a\nb", "b", "b\n", "c", "\n"] { file.add(part) }
   expect io.read_text("bad") == "{kept}a\nbbb\nc\n"
 }
 

@@ -162,8 +162,10 @@ fn read_blocks(file: Path?, wants_overflow: Bool, put: fn(take Piece) -> Bool) -
 
   // Ctrl-C stops a pipe's writer too, and that looks like the end of the input.
   if tasks.is_canceled() { return false }
+
+  // So only a line that's too long is ever passed on without its newline.
   last = splitter.finish()
-  last.is_empty() or put(:lines(last, read_at))
+  last.is_empty() or put(:lines(concat([last, "\n"]), read_at))
 }
 
 // Stops early if refused lines can't be copied, and returns why.
@@ -223,14 +225,45 @@ fn build_visits(
       file.add(copies) catch e { return (tally, e) }
     }
 
-    if not put_all(visits, pipeline.advance()) { break }
-  }
-
-  if edit refused_file is some(file) {
-    file.end_line() catch e { return (tally, e) }
+    finished = pipeline.advance()
+    if edit refused_file is some(file) and file.is_mid_line {
+      // The file is locked until this line ends, so that mustn't wait for the store either.
+      (failure, has_put) =
+        tasks.all(() => copy_overflow(pieces, edit file), () => put_all(visits, finished))
+      if failure is not none or not has_put { return (tally, failure) }
+    } else if not put_all(visits, finished) {
+      break
+    }
   }
 
   (tally, none)
+}
+
+// Copies the rest of a line that's too long, and ends it even if the input stops first.
+fn copy_overflow(
+  pieces: fn(take queue.Request<Piece>) -> queue.Response<Piece>,
+  edit file: RefusedFile,
+) -> io.Error? {
+  claim if result is none { not file.is_mid_line }
+
+  while file.is_mid_line {
+    file.add(next_overflow(pieces)) catch e { return e }
+  }
+
+  none
+}
+
+// Waits for more of that line, and returns all of it that has come, or a newline if no more will.
+fn next_overflow(pieces: fn(take queue.Request<Piece>) -> queue.Response<Piece>) -> List<u8> {
+  var rest = List<u8>()
+  while not rest.ends_with("\n") {
+    next = if rest.is_empty() { queue.pop(pieces) } else { queue.try_pop(pieces) }
+    :ok(piece) = next else break
+    :overflow(more) = piece else panic("only overflow follows part of a line")
+    rest.extend(more)
+  }
+
+  if rest.is_empty() { ['\n'] } else { rest }
 }
 
 // Either finishes the open visits, or returns their views.
