@@ -1,3 +1,4 @@
+import file_details
 import sim
 import system { FakeDisk }
 import tasks
@@ -95,4 +96,61 @@ test "runs that share the file never split each other's lines" {
   })
 
   expect io.read_text("bad").lines().sorted() == ["aaa", "bbb", "ccc"]
+}
+
+// What another program may do to the file, without taking its lock. To rotate is to move it and
+// make a new one.
+type Touch = add | move | rotate | empty | remove
+
+fn contents(name: Str) -> Text { (Fs.files.get(name) else []).utf8_lossy() }
+
+// Returns what that wipes out.
+fn Touch.apply(self) -> Text {
+  had = contents("bad")
+  if self is :move | :rotate { io.rename("bad", "moved") }
+  match self {
+    :add => file_details.append("bad", "note\n", 0o644)
+    :move => {}
+    :rotate => file_details.append("bad", "", 0o644)
+    :empty => io.open_to_write("bad").resize(0)
+    :remove => io.remove("bad")
+  }
+
+  if self is :empty | :remove { had } else { "" }
+}
+
+test "whenever another program touches the file, nothing fails and nothing is doubled or lost" {
+  touch = each(Touch.all)
+  operation = each(1..=150)
+  parts = ["a\nb", "c", "d\ne\n", "f\n"]
+  io.save("bad", "old\n")
+  (exit_code, wiped) = sim.pause_at_file_operation(
+    operation,
+    1m,
+    () => sim.process(() => {
+      prepare("bad") catch _ { return 3 }
+      var file = RefusedFile.new("bad")
+      for part in parts {
+        file.add(part) catch _ { return 3 }
+      }
+
+      0
+    }),
+    _ => touch.apply() catch e { panic("the other program failed: {e}") },
+  )
+
+  expect exit_code == 0
+  if operation == 150 { expect wiped is none }  // So no moment was left out.
+  kept = (wiped else "") + contents("moved") + contents("bad")
+  whole = "old\n" + parts.join("")
+  if touch is :add and wiped is not none {
+    // Only the line that came in parts may be split.
+    (before, some(after)) = kept.cut_text("note\n") else panic("the note was lost")
+    expect before + after == whole and ["\n", "b", "c"].any(end => before.ends_with(end))
+  } else if touch is :remove {
+    // A write that's under way goes with the file.
+    expect kept == whole or parts.any(part => whole == (wiped else "") + part + contents("bad"))
+  } else {
+    expect kept == whole
+  }
 }
