@@ -26,12 +26,16 @@
 11. Recovering never loses or doubles a view, and never changes what a run that counted had stored.
     The limit is that a copy dated more than the gap after the first may count again.
 12. A run that's refused reads no input, and leaves the state and the store as they were.
-13. After a run with `--refused` that exits with 0 or 1, that file has gained one line for each that
-    was refused, as it came and in the order of the input, and no other. What it held stays.
+13. After a run with `--refused` that exits with 0 or 1, that file and any that it was moved to have
+    gained one line for each that was refused, as it came and in the order of the input, and no
+    other. What it held stays, and so does what others add. An addition or a move may split a line
+    that's too long and still arriving, but that loses no byte.
 14. While the file of refused lines can be written, `--refused` changes nothing in the store, the
     reports, the tally or the exit code. If it can't, the run says so, and doesn't count.
 15. Copies of a view that are dated within the gap of each other count at most once, however often
     they're fed in.
+16. While the file of refused lines can be written, nothing that another program adds to it, and no
+    move of it, fails a run or doubles a line. Nor does emptying it stop a run.
 
 ## Other rules that a user would notice
 - A device stays signed in until it pauses for more than the gap, or until somebody else signs in on
@@ -87,6 +91,11 @@
   unreadable input cuts it short, what had been read is kept, with a newline.
 - Refused lines are synced as they're written, so those of a run that counted survive a power cut.
   A write is tried 8 times, as one to the store is.
+- Refused lines aren't written again because their file was emptied or removed, so a write that's
+  under way just then goes with it.
+- A write of refused lines that fails is cut off before it's tried again. If another program's bytes
+  are mixed with it, nothing is cut, and it fails for good. Only what's added in the instant before
+  such a cut can be lost.
 - If a write of refused lines fails for good, a run without `--state` still stores the views that it
   had accepted, and `--finish` has no effect.
 - The file of refused lines has to be a regular file that can be read too. It may be the input.

@@ -14,6 +14,8 @@ test "preparing makes a missing file, and changes no other" {
   prepare("bad")
   expect io.read_text("bad") == "half"
   expect prepare("nowhere/bad") fails io.Error { reason: :missing, .. }
+  expect prepare(".") fails io.Error { reason: :is_folder, .. }
+  expect prepare("/dev/null") fails io.Error { reason: :not_file, .. }
 }
 
 test "lines go after what the file holds, and begin on a line of their own" {
@@ -76,12 +78,12 @@ test "a file that's moved away is made again, even during a write" {
   expect ["first", "second", "bad"].map(name => io.read_text("./{name}")) == ["a\n", "b\n", "c\n"]
 }
 
-test "the end of a line never goes to another file than its start" {
+test "the rest of a line goes to a new file, since one that was moved may have been read" {
   var file = RefusedFile.new("bad")
   file.add("a")
   io.rename("bad", "moved")
-  expect file.add("a\n") fails io.Error { reason: :changed, .. }
-  expect not io.exists("bad")
+  file.add("b\n")
+  expect io.read_text("moved") == "a" and io.read_text("bad") == "b\n"
 }
 
 test "runs that share the file never split each other's lines" {
@@ -153,4 +155,33 @@ test "whenever another program touches the file, nothing fails and nothing is do
   } else {
     expect kept == whole
   }
+}
+
+test "taking back a failed write doubles no line, and spares what another program has added" {
+  good_changes = each(0..4)
+  var losses = 0
+  for operation in 1..=40 {
+    Fs.failing_changes = []
+    io.save("bad", "old\n")
+    Fs.failing_changes = [good_changes]
+    (exit_code, touched) = sim.pause_at_file_operation(
+      operation,
+      1m,
+      () => sim.process(() => {
+        var file = RefusedFile.new("bad")
+        file.add("ab\n") catch _ { return 3 }
+        0
+      }),
+      _ => Fs.files["bad"].extend("note\n"),
+    )
+
+    kept = contents("bad")
+    expect kept.starts_with("old\n") and kept.count("ab") <= 1
+    if exit_code == 0 { expect kept.replace("note\n", "") == "old\nab\n" }
+    if touched is none { expect exit_code == 0 } else if not kept.contains("note\n") { losses += 1 }
+    if operation == 40 { expect touched is none }
+  }
+
+  // No call looks at a file and cuts it in one step, so the moment just before the cut is lost.
+  expect losses <= 1
 }
