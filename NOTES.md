@@ -1,9 +1,10 @@
 # Notes
 
 ## Open questions
-- May `--refused` name the store or the state? The ticket says that the option changes no exit code
-  while its file can be written, but refused lines would ruin either file (rules 1 and 11). So for
-  now that's a wrong option, with exit code 2.
+- Does a file of refused lines count as one that "can be written" (rule 16) while another run has it
+  locked? For now it doesn't. So if one run's sender stalls partway through a line that's too long,
+  another run that starts then exits with 3 after ten seconds, and one that has a line to add does
+  after about a minute and a half. The alternative is to let runs split each other's long lines.
 
 ## Rules that must always hold
 1. Every accepted view belongs to exactly one visit, and every refused line is reported.
@@ -31,7 +32,8 @@
     other. What it held stays, and so does what others add. An addition or a move may split a line
     that's too long and still arriving, but that loses no byte.
 14. While the file of refused lines can be written, `--refused` changes nothing in the store, the
-    reports, the tally or the exit code. If it can't, the run says so, and doesn't count.
+    reports, the tally or the exit code. If it can't, the run says so, and doesn't count. Naming the
+    store or the state as that file is a wrong option.
 15. Copies of a view that are dated within the gap of each other count at most once, however often
     they're fed in.
 16. While the file of refused lines can be written, nothing that another program adds to it, and no
