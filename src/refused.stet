@@ -54,14 +54,17 @@ pub fn RefusedFile.add(edit self, lines: [u8]) {
 }
 
 fn RefusedFile.write(edit self, lines: [u8]) {
-  // The lines are appended once, and then synced unless the file has been removed.
+  // The lines are appended once, and then synced unless the file has been removed. So is its name.
   claim FileControl.append.calls.size <= 1
-  claim before io.File.sync(_) {
-    any FileControl.append(_, added) returned :done { added.ends_with(lines) }
+  claim before io.File.sync(file) {
+    any FileControl.append(handle, added) returned :done {
+      identical(handle, file.handle) and added.ends_with(lines)
+    }
   }
 
   claim if succeeds {
-    io.File.sync returned _ or io.File.sync failed io.Error { reason: :missing, .. }
+    (io.File.sync returned _ or io.File.sync failed io.Error { reason: :missing, .. })
+      and io.sync_parent returned _
   }
 
   if edit @turn is some(earlier) { earlier.take_back() }
