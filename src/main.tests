@@ -1053,6 +1053,22 @@ test "visits are stored while a line that's too long is still being copied" with
   })
 }
 
+test "a signal during a long line loses no visit that's waiting for a slow store" with scenarios {
+  set_time_limit(120s)
+  start = padded("a", 1_048_577)
+
+  // The builder comes to the long line after the store's first write, which takes a minute.
+  signal_after = each(1s, 90s)
+  with_tool(() => {
+    process = start_command("build --store out --store-delay 1m {keep_refused}")
+    process.type_text(flood() + start)
+    wait(signal_after)
+    process.signal(:term)
+    expect process.wait_for_exit(10m) == 143 and read_file("bad") == "{start}\n"
+    expect stored_visits().size == flood_size
+  })
+}
+
 test "a copy that fails for good stops the run, and the accepted views are stored" with scenarios {
   with_tool(() => {
     process = start_command("build --store out {keep_refused}")
