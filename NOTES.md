@@ -1,43 +1,32 @@
 # Notes
 
-## Open questions
-- Does a file of refused lines count as one that "can be written" (rule 16) while another run has it
-  locked? For now it doesn't. So if one run's sender stalls partway through a line that's too long,
-  another run that starts then exits with 3 after ten seconds, and one that has a line to add does
-  after about a minute and a half. The alternative is to let runs split each other's long lines.
-
 ## Rules that must always hold
 1. Every accepted view belongs to exactly one visit, and every refused line is reported.
 2. Checkout steps count only in their proper order by event time.
 3. For views within the allowed lateness, the visits come out the same whatever the number of lanes,
-   and whatever order the views arrive in.
-4. A view within the allowed lateness is never refused as late, and no visit is stored while such a
-   view could still change it.
-5. Two people who sign in never share a visit, even on one device.
-6. A slow store slows the worker and loses nothing. If the store fails for good, the run says so.
+   and whatever order the views arrive in. Such a view is never refused as late, and no visit is
+   stored while one could still change it.
+4. Two people who sign in never share a visit, even on one device.
+5. A slow store slows the worker and loses nothing. If the store fails for good, the run says so.
    The limit is that lines which wait unread can't be dated, so live lines need `received` too.
-7. A view that's more than a minute ahead of its `received` changes nothing in the store, wherever it
+6. A view that's more than a minute ahead of its `received` changes nothing in the store, wherever it
    comes in the input.
-8. A line that's too long costs only that line, and is reported once. Memory doesn't grow with its
+7. A line that's too long costs only that line, and is reported once. Memory doesn't grow with its
    length, and it makes no difference how the bytes are split on the way.
-9. However the lines are divided among runs with `--state`, and whatever lanes each has, the store
+8. However the lines are divided among runs with `--state`, and whatever lanes each has, the store
    after `--finish` is byte for byte that of one run over all of them without `--state`.
-10. A run with `--state` counts whole or not at all. After each that counts, every accepted view is
-    either in exactly one stored visit or held, and stays so through a power cut.
-11. Recovering never loses or doubles a view, and never changes what a run that counted had stored.
-    The limit is that a copy dated more than the gap after the first may count again.
-12. A run that's refused reads no input, and leaves the state and the store as they were.
-13. After a run with `--refused` that exits with 0 or 1, that file and any that it was moved to have
-    gained one line for each that was refused, as it came and in the order of the input, and no
-    other. What it held stays, and so does what others add. An addition or a move may split a line
-    that's too long and still arriving, but that loses no byte.
-14. While the file of refused lines can be written, `--refused` changes nothing in the store, the
-    reports, the tally or the exit code. If it can't, the run says so, and doesn't count. Naming the
-    store or the state as that file is a wrong option.
-15. Copies of a view that are dated within the gap of each other count at most once, however often
-    they're fed in.
-16. While the file of refused lines can be written, nothing that another program adds to it, and no
-    move of it, fails a run or doubles a line. Nor does emptying it stop a run.
+9. A run with `--state` counts whole or not at all. After each that counts, every accepted view is
+   either in exactly one stored visit or held. Neither a power cut nor recovering changes that, or
+   what such a run had stored. Copies of a view that are dated within the gap of each other count at
+   most once, however often they're fed in, but a later copy may count again.
+10. A run that's refused reads no input, and leaves the state and the store as they were.
+11. After a run with `--refused` that exits with 0 or 1, that file and any that it was moved to have
+    gained just the refused lines, once each, as they came and in order. What it held stays, and so
+    does what others add. An addition or a move may split a line that's too long and still arriving,
+    but that loses no byte. While the file can be written, neither the option nor another program
+    that adds to, moves or empties the file changes the store, the reports, the tally or the exit
+    code. If it can't be written, as when another run keeps it locked, the run says so and doesn't
+    count.
 
 ## Other rules that a user would notice
 - A device stays signed in until it pauses for more than the gap, or until somebody else signs in on
