@@ -1257,3 +1257,125 @@ test "a last line that's cut off gets one newline, and so does the file's own" w
     expect read_file("bad") == "note\n" + `{"id":"cut` + "\n"
   })
 }
+
+test "a seed gives the same made-up views every time" with scenarios {
+  expected: List<Text> = [
+    `{"id":"v1-0","device":"phone-1","at":"2024-01-01T00:00:01.744Z","page":"/","user":"user-1","source":"ads"}`,
+    `{"id":"v0-0","device":"phone-0","at":"2024-01-01T00:00:01.401Z","page":"/"}`,
+    `{"id":"v0-1","device":"phone-0","at":"2024-01-01T00:02:13.136Z","page":"/products/419"}`,
+    `{"id":"v0-2","device":"phone-0","at":"2024-01-01T00:03:54.094Z","page":"/cart"}`,
+    `{"id":"v1-1","device":"phone-1","at":"2024-01-01T00:33:30.817Z","page":"/products/333","user":"user-1"}`,
+    `{"id":"v1-3","device":"phone-1","at":"2024-01-01T00:37:13.700Z","page":"/products/20","user":"user-1"}`,
+    `{"id":"v1-2","device":"phone-1","at":"2024-01-01T00:35:23.072Z","page":"/products/374","user":"user-1"}`,
+    `{"id":"v1-4","device":"phone-1","at":"2024-01-01T00:39:38.033Z","page":"/products/87","user":"user-1"}`,
+    `{"id":"v1-5","device":"phone-1","at":"2024-01-01T00:42:25.605Z","page":"/products/43","user":"user-1"}`,
+    `{"id":"v1-7","device":"phone-1","at":"2024-01-01T00:45:37.248Z","page":"/cart","user":"user-1"}`,
+    `{"id":"v1-6","device":"phone-1","at":"2024-01-01T00:45:14.128Z","page":"/products/411","user":"user-1"}`,
+    `{"id":"v1-9","device":"phone-1","at":"2024-01-01T00:48:09.242Z","page":"/checkout/complete","user":"user-1"}`,
+    `{"id":"v1-8","device":"phone-1","at":"2024-01-01T00:47:14.938Z","page":"/checkout/shipping","user":"user-1"}`,
+  ]
+  with_tool(() => {
+    expect run_command("generate --shoppers 2 --seed 7")
+      == CommandResult { stdout: expected.join("\n") + "\n" }
+  })
+}
+
+test "runs that fail leave a state as it was, for a later one to finish" with scenarios {
+  written: List<Text> = [
+    byte_order_mark
+      + `{"id":"1","device":"kiosk","at":"2024-05-01T10:00:00Z","page":"/","source":"ads"}`,
+    `{"id":"2","device":"kiosk","at":"2024-05-01T10:01:00Z","page":"/cart/?from=ad","user":"ann"}`,
+    " \r",
+    `{"id":"3","device":"kiosk","at":"2024-05-01T10:05:00Z","page":"/checkout/shipping",`
+      + `"user":"bob"}`,
+    `{"id":"4","device":"phone","at":"2024-05-01T10:20:00Z","page":"/checkout/payment",`
+      + `"user":"ann"}`,
+    `{"id":"5","device":"phone","at":"2024-05-01T10:15:00Z","page":"/checkout/shipping#top",`
+      + `"source":"cut\ud83d"}`,
+    `{"id":"6","device":"phone","at":"2024-05-01T10:21:00Z","page":"/","user":"ann\ud83d"}`,
+    `{"id":"7","device":"tablet","at":"2024-05-01T10:50:00Z","page":"/"}`,
+  ]
+  with_tool(() => {
+    expect run_command(carry_on, input: written.join("\n") + "\n") == CommandResult {
+      exit_code: 1,
+      stderr: `visits: line 7 refused: "user": has half of a surrogate pair`
+        + "\nvisits: accepted_views=6 refused_lines=1 stored_visits=1 held_views=5\n",
+    }
+
+    unreadable = run_command("{carry_on} . --finish")
+    expect unreadable.exit_code == 2
+    expect unreadable.stderr.starts_with(
+      "visits: accepted_views=0 refused_lines=0 stored_visits=0 held_views=5\n"
+        + "visits: can't read the input"
+    )
+
+    expect_no_run("{carry_on} --lateness 5m", 2, "--lateness has to be 10m, as in the first run")
+    expect_run("--finish --lanes 10000", "", accepted: 0, refused: 0, visits: 2, held: 0)
+
+    expect stored() == "3 | 1 2 5 4 | 7"
+    visits = stored_visits()
+    expect visits[0].user == "bob" and visits[0].checkout.is_empty()
+    expect visits[1].user == "ann" and visits[1].source == "ads"
+    expect visits[1].checkout.map(reached => reached.step) == [:cart, :shipping, :payment]
+    expect visits[2].user is none
+  })
+}
+
+test "without a state, a store that isn't new is refused and left as it was" with scenarios {
+  with_tool(() => {
+    write_file("out", "old\n")
+    expect_no_run("build --store out", 3, "can't start a new store")
+  })
+}
+
+test "a missing input is reported ahead of the other files, and none is made" with scenarios {
+  with_tool(
+    () => expect_no_run("{carry_on} missing --refused nowhere/r", 2, "can't read the input")
+  )
+}
+
+// Which files can't be written.
+type Broken = store | refused_lines | both
+
+test "a run that can't write says after its tally what failed, and exits with 3" with scenarios {
+  full = "the disk is full"
+  not_copied = `visits: can't write the refused lines: "bad": `
+  lacking = `visits: the store failed, and lacks some visits: "out": ` + full
+  repeat = "visits: this run has to be repeated: "
+
+  // A write is noted in the state before it's made, so that's what meets the full disk.
+  not_noted = repeat + `can't use the state: "held": ` + full
+  endings: List<(Str, Broken, List<Text>)> = [
+    ("", :store, [lacking]),
+    ("", :refused_lines, [not_copied + "access is denied"]),
+    ("", :both, [not_copied + full, lacking]),
+    ("--state held", :store, [not_noted]),
+    (
+      "--state held",
+      :refused_lines,
+      [not_copied + "access is denied", repeat + "some refused lines weren't kept"],
+    ),
+    ("--state held", :both, [not_copied + full, not_noted]),
+  ]
+  (options, broken, expected) = each(endings)
+  with_tool(() => {
+    process = start_command("build --store out {options} {keep_refused}")
+    wait(1s)
+    process.type_text(lines(first_hour()))
+    if broken is :refused_lines {
+      main_host().edit_disk(disk => disk.denied = ["bad"])
+    } else {
+      set_disk_fault(:full)
+    }
+
+    if broken is not :store {
+      wait(1s)
+      process.type_text("[]\n")
+    }
+
+    process.close_input()
+    expect process.wait_for_exit(1m) == 3
+    expect process.stderr().ends_with("\n{expected.join("\n")}\n")
+    expect process.stderr().lines().size == expected.size + if broken is :store { 1 } else { 2 }
+  })
+}
