@@ -21,6 +21,9 @@ const max_waiting_pieces = 16
 // holds.
 const max_waiting_visits = 4096
 
+// How a task reaches a queue.
+type Handle<T> = concurrent fn(take queue.Request<T>) -> queue.Response<T>
+
 pub data Tally { accepted: Size = 0, refused: Size = 0 }
 
 // When the visits that are still open at the end of a run are finished.
@@ -29,11 +32,14 @@ pub type Finishing = on_any_stop | on_end_of_input | in_later_run
 // Why the reading stopped.
 type Stop = end_of_input | canceled | unreadable(io.Error)
 
-table should_finish(finishing: Finishing, stop: Stop) -> Bool {
-  :on_any_stop     | _             => true
-  :on_end_of_input | :end_of_input => true
-  _                | _             => false
+table should_finish(finishing: Finishing, has_all_input: Bool) -> Bool {
+  :on_any_stop     | _    => true
+  :on_end_of_input | true => true
+  _                | _    => false
 }
+
+// How the building ended. It stops early if refused lines can't be copied.
+data Built { tally: Tally, copy_error: io.Error? }
 
 // `held` is the views of the open visits, or none if those were finished.
 pub data Outcome {
@@ -63,7 +69,10 @@ pub fn run(
 ) -> Outcome {
   // The outcome hides nothing that a task reported.
   claim every store_visits returned failure { result.store_error == failure }
-  claim every build_visits returned built { (result.tally, result.copy_error) == built }
+  claim every build_visits returned built {
+    result.tally == built.tally and result.copy_error == built.copy_error
+  }
+
   claim every read_input returned stop { result.read_error == stop.error() }
   claim every wind_up returned held { result.held == held }
 
@@ -76,7 +85,7 @@ pub fn run(
 
   queue.Queue<Piece>.new(max_waiting_pieces).with_handle(pieces => {
     queue.Queue<Visit>.new(max_waiting_visits).with_handle(visits => {
-      (store_error, outcome) = tasks.all(
+      (store_error, (built, stop, held)) = tasks.all(
         () => {
           failure = tasks.uncanceled(forever, () => store_visits(visits, edit store))
 
@@ -88,41 +97,48 @@ pub fn run(
         },
         () => {
           var pipeline = Pipeline.resume(settings, carried) else panic("a run held these views")
-          ((tally, copy_error), stop) = tasks.all(
-            () => {
-              built = tasks.uncanceled(forever, () => {
-                build_visits(pieces, visits, edit pipeline, refused_path)
-              })
-
-              // If a copy failed, the reader may still be waiting for room or for input.
-              queue.close(pieces)
-              tasks.cancel_siblings()
-              built
-            },
-            () => read_input(file, refused_path is not none, pieces),
-          )
+          (built, stop) = read_and_build(file, refused_path, pieces, visits, edit pipeline)
 
           // After a failed copy, the last lines that were read may not have been taken in.
-          is_final = should_finish(finishing, if copy_error is none { stop } else { :canceled })
-          held = wind_up(visits, pipeline, is_final)
+          has_all_input = stop is :end_of_input and built.copy_error is none
+          held = wind_up(visits, pipeline, should_finish(finishing, has_all_input))
           queue.close(visits)
-          Outcome { tally, held, read_error: stop.error(), store_error: none, copy_error }
+          (built, stop, held)
         },
       )
-      Outcome { ..outcome, store_error }
+
+      Built { tally, copy_error } = take built
+      Outcome { tally, held, read_error: stop.error(), store_error, copy_error }
     })
   })
+}
+
+fn read_and_build(
+  file: Path?,
+  refused_path: Path?,
+  pieces: Handle<Piece>,
+  visits: Handle<Visit>,
+  edit pipeline: Pipeline,
+) -> (Built, Stop) {
+  tasks.all(
+    () => {
+      built =
+        tasks.uncanceled(forever, () => build_visits(pieces, visits, edit pipeline, refused_path))
+
+      // If a copy failed, the reader may still be waiting for room or for input.
+      queue.close(pieces)
+      tasks.cancel_siblings()
+      built
+    },
+    () => read_input(file, refused_path is not none, pieces),
+  )
 }
 
 fn Stop.error(self) -> io.Error? {
   if self is :unreadable(cause) { cause } else { none }
 }
 
-fn read_input(
-  file: Path?,
-  wants_overflow: Bool,
-  pieces: fn(take queue.Request<Piece>) -> queue.Response<Piece>,
-) -> Stop {
+fn read_input(file: Path?, wants_overflow: Bool, pieces: Handle<Piece>) -> Stop {
   // Only a cancel may end the reading early without a report, and it never passes for the end.
   claim every read_blocks failed e { e.reason is :canceled or result.error() is not none }
   claim (result is :end_of_input) == read_blocks returned true
@@ -168,26 +184,25 @@ fn read_blocks(file: Path?, wants_overflow: Bool, put: fn(take Piece) -> Bool) -
   last.is_empty() or put(:lines(concat([last, "\n"]), read_at))
 }
 
-// Stops early if refused lines can't be copied, and returns why.
 fn build_visits(
-  pieces: fn(take queue.Request<Piece>) -> queue.Response<Piece>,
-  visits: fn(take queue.Request<Visit>) -> queue.Response<Visit>,
+  pieces: Handle<Piece>,
+  visits: Handle<Visit>,
   edit pipeline: Pipeline,
   refused_path: Path?,
-) -> (Tally, io.Error?) {
+) -> Built {
   // Each finished visit is passed on once.
   claim after Pipeline.advance returned finished { put_all(_, finished) called }
   claim put_all.calls.size == Pipeline.advance.calls.size
 
   // A view that the intake refuses is reported, and every report is counted.
   claim after Pipeline.add failed _ { Tally.refuse called }
-  claim result.0.refused == Tally.refuse.calls.size
+  claim result.tally.refused == Tally.refuse.calls.size
 
   // This task waits for the store, so its clock can't say when a line came.
   claim Clock.now never called
 
   // A failed copy is never hidden, and nothing is copied after it.
-  claim (result.1 is none) == RefusedFile.add never failed
+  claim (result.copy_error is none) == RefusedFile.add never failed
   claim before RefusedFile.add(_, _) { refused_path is not none and RefusedFile.add never failed }
 
   var tally = Tally {}, line_number = 0
@@ -222,7 +237,7 @@ fn build_visits(
 
     // This comes first, so that it doesn't wait for a slow store.
     if edit refused_file is some(file) {
-      file.add(copies) catch e { return (tally, e) }
+      file.add(copies) catch e { return Built { tally, copy_error: e } }
     }
 
     finished = pipeline.advance()
@@ -230,20 +245,17 @@ fn build_visits(
       // The file is locked until this line ends, so that mustn't wait for the store either.
       (failure, has_put) =
         tasks.all(() => copy_overflow(pieces, edit file), () => put_all(visits, finished))
-      if failure is not none or not has_put { return (tally, failure) }
+      if failure is not none or not has_put { return Built { tally, copy_error: failure } }
     } else if not put_all(visits, finished) {
       break
     }
   }
 
-  (tally, none)
+  Built { tally, copy_error: none }
 }
 
 // Copies the rest of a line that's too long, and ends it even if the input stops first.
-fn copy_overflow(
-  pieces: fn(take queue.Request<Piece>) -> queue.Response<Piece>,
-  edit file: RefusedFile,
-) -> io.Error? {
+fn copy_overflow(pieces: Handle<Piece>, edit file: RefusedFile) -> io.Error? {
   claim if result is none { not file.is_mid_line }
 
   while file.is_mid_line {
@@ -254,7 +266,7 @@ fn copy_overflow(
 }
 
 // Waits for more of that line, and returns all of it that has come, or a newline if no more will.
-fn next_overflow(pieces: fn(take queue.Request<Piece>) -> queue.Response<Piece>) -> List<u8> {
+fn next_overflow(pieces: Handle<Piece>) -> List<u8> {
   var rest = List<u8>()
   while not rest.ends_with("\n") {
     next = if rest.is_empty() { queue.pop(pieces) } else { queue.try_pop(pieces) }
@@ -267,11 +279,7 @@ fn next_overflow(pieces: fn(take queue.Request<Piece>) -> queue.Response<Piece>)
 }
 
 // Either finishes the open visits, or returns their views.
-fn wind_up(
-  visits: fn(take queue.Request<Visit>) -> queue.Response<Visit>,
-  take pipeline: Pipeline,
-  is_final: Bool,
-) -> List<View>? {
+fn wind_up(visits: Handle<Visit>, take pipeline: Pipeline, is_final: Bool) -> List<View>? {
   claim if is_final {
     Pipeline.finish called and result is none
   } else {
@@ -324,10 +332,7 @@ fn Tally.refuse(edit self, line_number: Int, reason: LogLine) {
 }
 
 // Returns false if the store has given up, which it reports itself.
-fn put_all(
-  visits: fn(take queue.Request<Visit>) -> queue.Response<Visit>,
-  take finished: List<Visit>,
-) -> Bool {
+fn put_all(visits: Handle<Visit>, take finished: List<Visit>) -> Bool {
   claim before queue.put<Visit>(_, visit) { (old finished).get(queue.put.calls.size) == visit }
   claim if result { queue.put.calls.size == old finished.size }
   claim result == not queue.put returned false
@@ -339,10 +344,7 @@ fn put_all(
   true
 }
 
-fn store_visits(
-  visits: fn(take queue.Request<Visit>) -> queue.Response<Visit>,
-  edit store: Store,
-) -> io.Error? {
+fn store_visits(visits: Handle<Visit>, edit store: Store) -> io.Error? {
   // All that comes off the queue is saved once, or else the failure is reported.
   claim after queue.pop_many<Visit> returned :ok(batch) { Store.save(_, batch) called }
   claim before Store.save(_, _) { Store.save.calls.size < queue.pop_many.calls.size }

@@ -38,7 +38,7 @@ fn accepted_with_slow_store(
       visits => tasks.all(
         () => {
           _ = tasks.sleep(lag)
-          expect build_visits(pieces, visits, edit pipeline, refused_path).1 is none
+          expect build_visits(pieces, visits, edit pipeline, refused_path).copy_error is none
           queue.close(visits)
         },
         () => read_input(none, refused_path is not none, pieces),
