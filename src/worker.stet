@@ -1,19 +1,15 @@
 // The worker is three tasks: one reads, one builds visits and one stores them. The queues between
 // them are bounded, so a slow store ends up slowing the reader.
 import io
-import json
 import parallel
 import queue
 import tasks
+import ./input { Piece, read_blocks }
 import ./pipeline { Pipeline, Settings }
 import ./refused { RefusedFile }
-import ./splitter { Block, Splitter }
 import ./store { Store }
 import ./views { Arrival, View }
 import ./visit { Visit }
-
-// This counts a carriage return, but not the newline.
-const max_line_bytes = 1_048_576
 
 const max_waiting_pieces = 16
 
@@ -49,12 +45,6 @@ pub data Outcome {
   store_error: io.Error?,
   copy_error: io.Error?,  // from the file of refused lines
 }
-
-// Some of the input. Overflow is more of a line that was too long, and is only there to be copied.
-// Lines come with the worker's clock when they were read, since they may then wait for the store.
-type Piece = lines(Block, read_at: Moment) | overflow(List<u8>)
-
-type Line = blank | view(Arrival, read_at: Moment) | malformed(json.Error) | too_long
 
 // Reads standard input if there's no file. A cancel stops only the reading. However the reading
 // ends, the views that were accepted are stored or held. `carried` is what the last run held.
@@ -157,31 +147,6 @@ fn read_input(file: Path?, wants_overflow: Bool, pieces: Handle<Piece>) -> Stop 
 
   queue.close(pieces)
   if has_ended { :end_of_input } else { stop }
-}
-
-// Passes lines on as soon as they're whole or too long, until `put` returns false. A batching
-// LineReader would hold a live stream's lines back until it had a full batch. Returns whether it
-// got to the end of the input.
-fn read_blocks(file: Path?, wants_overflow: Bool, put: fn(take Piece) -> Bool) -> Bool {
-  claim fails == (io.reader_or_stdin failed _ or io.Reader.next failed _)
-
-  var input = io.reader_or_stdin(file), splitter = Splitter.new(max_line_bytes)
-  var read_at = Clock.now()
-  while input.next() is some(chunk) {
-    read_at = Clock.now()
-    overflow = splitter.overflow(chunk)
-    if wants_overflow and not overflow.is_empty() and not put(:overflow(overflow)) { return false }
-    block = splitter.add(chunk)
-    if not block.is_empty() and not put(:lines(block, read_at)) { return false }
-    if tasks.is_canceled() { return false }
-  }
-
-  // Ctrl-C stops a pipe's writer too, and that looks like the end of the input.
-  if tasks.is_canceled() { return false }
-
-  // So only a line that's too long is ever passed on without its newline.
-  last = splitter.finish()
-  last.is_empty() or put(:lines(concat([last, "\n"]), read_at))
 }
 
 fn build_visits(
@@ -294,34 +259,6 @@ fn wind_up(visits: Handle<Visit>, take pipeline: Pipeline, is_final: Bool) -> Li
   var last = pipeline.finish()
   _ = tasks.uncanceled(forever, () => put_all(visits, replace(edit last, [])))
   none
-}
-
-fn Piece.parse(self) -> List<Line> {
-  :lines(block, read_at) = self else return []
-  (block.strip_suffix("\n") else block).split('\n').map(line => parse_line(line, read_at))
-}
-
-// The lines at these indexes, each with its newline if it has one. Overflow is always refused.
-fn Piece.refused_bytes(self, indexes: [Size]) -> List<u8> {
-  match self {
-    :overflow(rest) => rest
-    :lines(_, _) if indexes.is_empty() => []
-    :lines(block, _) => {
-      lines = block.split('\n').list()
-      indexes.flat_map(at => concat([lines[at], if at + 1 < lines.size { "\n" } else { "" }]))
-    }
-  }
-}
-
-fn parse_line(line: [u8], read_at: Moment) -> Line {
-  claim (result is :too_long) == (line.size > 1_048_576)
-
-  if line.size > max_line_bytes { return :too_long }
-
-  // Like the JSON reader, this skips a byte-order mark.
-  if (line.strip_prefix("\u{feff}") else line).trim().is_empty() { return :blank }
-  arrival = views.parse(line) catch e { return :malformed(e) }
-  :view(arrival, read_at)
 }
 
 fn Tally.refuse(edit self, line_number: Int, reason: LogLine) {

@@ -1,3 +1,4 @@
+import json
 import system { FakeDisk, FakeStdin }
 import ./samples { ids, view }
 
