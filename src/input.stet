@@ -44,14 +44,17 @@ pub fn Piece.parse(self) -> List<Line> {
   (block.strip_suffix("\n") else block).split('\n').map(line => parse_line(line, read_at))
 }
 
-// The lines at these indexes, each with its newline if it has one. Overflow is always refused.
-pub fn Piece.refused_bytes(self, indexes: [Size]) -> List<u8> {
+// Adds the lines at these indexes, each with its newline if it has one. Overflow is always refused.
+pub fn Piece.add_refused(self, indexes: [Size], edit refused: List<u8>) {
   match self {
-    :overflow(rest) => rest
-    :lines(_, _) if indexes.is_empty() => []
+    :overflow(rest) => refused.extend(rest)
+    :lines(_, _) if indexes.is_empty() => {}
     :lines(block, _) => {
       lines = block.split('\n').list()
-      indexes.flat_map(at => concat([lines[at], if at + 1 < lines.size { "\n" } else { "" }]))
+      for at in indexes {
+        refused.extend(lines[at])
+        if at + 1 < lines.size { refused.push('\n') }
+      }
     }
   }
 }

@@ -8,11 +8,12 @@ import tasks
 import ./builder { LaneCount }
 import ./pipeline { Settings }
 import ./refused
+import ./screener { Tally }
 import ./store { Store }
 import ./traffic
 import ./turn { Problem, Turn }
 import ./watermark { Period }
-import ./worker { Finishing, Outcome, Tally }
+import ./worker { Finishing, Outcome }
 
 const exit_lines_refused: u8 = 1
 const exit_wrong_option: u8 = 2

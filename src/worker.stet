@@ -1,14 +1,14 @@
 // The worker is three tasks: one reads, one builds visits and one stores them. The queues between
 // them are bounded, so a slow store ends up slowing the reader.
 import io
-import parallel
 import queue
 import tasks
 import ./input { Piece, read_blocks }
 import ./pipeline { Pipeline, Settings }
 import ./refused { RefusedFile }
+import ./screener { Screener, Tally }
 import ./store { Store }
-import ./views { Arrival, View }
+import ./views { View }
 import ./visit { Visit }
 
 const max_waiting_pieces = 16
@@ -19,8 +19,6 @@ const max_waiting_visits = 4096
 
 // How a task reaches a queue.
 type Handle<T> = concurrent fn(take queue.Request<T>) -> queue.Response<T>
-
-pub data Tally { accepted: Size = 0, refused: Size = 0 }
 
 // When the visits that are still open at the end of a run are finished.
 pub type Finishing = on_any_stop | on_end_of_input | in_later_run
@@ -170,77 +168,67 @@ fn build_visits(
   claim (result.copy_error is none) == RefusedFile.add never failed
   claim before RefusedFile.add(_, _) { refused_path is not none and RefusedFile.add never failed }
 
-  var tally = Tally {}, line_number = 0
-  var refused_file = refused_path.map(path => RefusedFile.new(path))
+  var screener = Screener.new(refused_path)
   while queue.pop_many(pieces, max_waiting_pieces) is :ok(batch) {
-    invariant tally.refused == Tally.refuse.calls.size
+    invariant screener.tally.refused == Tally.refuse.calls.size
 
-    var copies = List<u8>()
-    for at, lines in take parallel.map(batch, piece => piece.parse()) {
-      var refused_at = List<Size>()
-      for index, line in take lines {
-        line_number += 1
-        reason: LogLine = match take line {
-          :blank => continue
-          :malformed(cause) => "{cause}"
-          :too_long => "the line is too long (over 1,048,576 bytes)"
-          :view(Arrival { view, received }, read_at) => {
-            pipeline.add(view, read_at, received)
-            tally.accepted += 1
-            continue
-          } catch refusal {
-            refusal.message
-          }
-        }
+    is_store_working = {
+      // This comes first, so that copying the refused lines doesn't wait for a slow store.
+      screener.screen(batch, edit pipeline)
+      pass_on_finished(pieces, visits, edit screener, edit pipeline)
+    } catch e {
+      return Built { tally: screener.tally, copy_error: e }
+    }
 
-        tally.refuse(line_number, reason)
-        refused_at.push(index)
+    if not is_store_working { break }
+  }
+
+  Built { tally: screener.tally, copy_error: none }
+}
+
+// Passes on the visits that are finished, and returns false if the store has given up. A line
+// that's only partly copied mustn't wait for the store, so the rest of it is screened meanwhile.
+fn pass_on_finished(
+  pieces: Handle<Piece>,
+  visits: Handle<Visit>,
+  edit screener: Screener,
+  edit pipeline: Pipeline,
+) -> Bool {
+  claim if succeeds { not screener.is_mid_line() }
+
+  finished = pipeline.advance()
+  if not screener.is_mid_line() { return put_all(visits, finished) }
+
+  // A side that failed would cancel the other, and lose its visits.
+  (copy_error, has_put) = tasks.all(
+    () => {
+      while screener.is_mid_line() {
+        screener.screen(next_overflow(pieces), edit pipeline) catch e { return some(e) }
       }
 
-      if refused_file is not none { copies.append(batch[at].refused_bytes(refused_at)) }
-    }
+      none
+    },
+    () => put_all(visits, finished),
+  )
 
-    // This comes first, so that it doesn't wait for a slow store.
-    if edit refused_file is some(file) {
-      file.add(copies) catch e { return Built { tally, copy_error: e } }
-    }
-
-    finished = pipeline.advance()
-    if edit refused_file is some(file) and file.is_mid_line {
-      // The file is locked until this line ends, so that mustn't wait for the store either.
-      (failure, has_put) =
-        tasks.all(() => copy_overflow(pieces, edit file), () => put_all(visits, finished))
-      if failure is not none or not has_put { return Built { tally, copy_error: failure } }
-    } else if not put_all(visits, finished) {
-      break
-    }
-  }
-
-  Built { tally, copy_error: none }
+  if copy_error is some(e) { fail e }
+  has_put
 }
 
-// Copies the rest of a line that's too long, and ends it even if the input stops first.
-fn copy_overflow(pieces: Handle<Piece>, edit file: RefusedFile) -> io.Error? {
-  claim if result is none { not file.is_mid_line }
-
-  while file.is_mid_line {
-    file.add(next_overflow(pieces)) catch e { return e }
-  }
-
-  none
-}
-
-// Waits for more of that line, and returns all of it that has come, or a newline if no more will.
-fn next_overflow(pieces: Handle<Piece>) -> List<u8> {
-  var rest = List<u8>()
-  while not rest.ends_with("\n") {
+// Waits for more of a line that's too long, and returns all of it that has come. If the input
+// stops first, this makes up the newline that ends it.
+fn next_overflow(pieces: Handle<Piece>) -> List<Piece> {
+  var rest = List<Piece>()
+  loop {
     next = if rest.is_empty() { queue.pop(pieces) } else { queue.try_pop(pieces) }
     :ok(piece) = next else break
-    :overflow(more) = piece else panic("only overflow follows part of a line")
-    rest.extend(more)
+    :overflow(bytes) = piece else panic("only overflow follows part of a line")
+    is_last = bytes.ends_with("\n")
+    rest.push(piece)
+    if is_last { break }
   }
 
-  if rest.is_empty() { ['\n'] } else { rest }
+  if rest.is_empty() { [:overflow(['\n'])] } else { rest }
 }
 
 // Either finishes the open visits, or returns their views.
@@ -259,13 +247,6 @@ fn wind_up(visits: Handle<Visit>, take pipeline: Pipeline, is_final: Bool) -> Li
   var last = pipeline.finish()
   _ = tasks.uncanceled(forever, () => put_all(visits, replace(edit last, [])))
   none
-}
-
-fn Tally.refuse(edit self, line_number: Int, reason: LogLine) {
-  claim @refused == old @refused + 1
-
-  @refused += 1
-  Log.line("visits: line {line_number} refused: {reason}")
 }
 
 // Returns false if the store has given up, which it reports itself.
