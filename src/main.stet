@@ -6,12 +6,13 @@ import json
 import sockets
 import tasks
 import ./builder { LaneCount }
+import ./fault { Fault }
 import ./pipeline { Settings }
 import ./refused
 import ./screener { Tally }
 import ./store { Store }
 import ./traffic
-import ./turn { Problem, Turn }
+import ./turn { Conflict, Turn }
 import ./watermark { Period }
 import ./worker { Finishing, Outcome }
 
@@ -50,7 +51,7 @@ Build is cli.Cli { file as "FILE" }
 fn build(options: Build) -> u8 {
   // The exit code never hides a failure of the store, the copying or the input, or a refused line.
   claim every worker.run returned outcome {
-    (outcome.store_error is none or result == 3)
+    (outcome.save_error is none or result == 3)
       and (outcome.copy_error is none or result == 3)
       and (outcome.read_error is none or result >= 2)
       and (outcome.tally.refused == 0 or result >= 1)
@@ -122,21 +123,24 @@ fn build_with_state(options: Build, settings: Settings, state: Path) -> u8 {
 
   var turn = tasks.uncanceled(forever, () => {
     Turn.begin(state, options.store.path(), options.store_delay, settings)
-  }) catch problem {
-    return report_problem(problem)
+  }) catch e {
+    return match e {
+      Conflict(conflict) => io.report(exit_wrong_option, "visits: {conflict}")
+      Fault(fault) => io.report(exit_write_failed, "visits: {fault}")
+    }
   }
 
   finishing: Finishing = if options.finish { :on_end_of_input } else { :in_later_run }
   (input, refused_path) = (options.file?.path(), options.refused?.path())
   outcome = worker.run(input, refused_path, settings, turn.carried, finishing, edit turn.store)
-  var failure: Problem? = none
-  tasks.uncanceled(forever, () => turn.commit(outcome)) catch problem { failure = problem }
+  var failure: LogLine? = none
+  tasks.uncanceled(forever, () => turn.commit(outcome)) catch e { failure = "{e}" }
 
   held_views = turn.carried.size + outcome.tally.accepted - turn.store.view_count
   Log.line("{tally_line(outcome.tally, turn.store)} held_views={held_views}")
   log_copy_error(outcome)
-  if failure is some(problem) {
-    return io.report(exit_write_failed, "visits: this run has to be repeated: {problem}")
+  if failure is some(cause) {
+    return io.report(exit_write_failed, "visits: this run has to be repeated: {cause}")
   }
 
   report_outcome(outcome)
@@ -152,22 +156,13 @@ fn log_copy_error(outcome: Outcome) {
 }
 
 fn report_outcome(outcome: Outcome) -> u8 {
-  if outcome.store_error is some(e) {
-    return io.report(exit_write_failed, "visits: the store failed, and lacks some visits: {e}")
+  if outcome.save_error is some(Fault { cause, .. }) {
+    return io.report(exit_write_failed, "visits: the store failed, and lacks some visits: {cause}")
   }
 
   if outcome.copy_error is not none { return exit_write_failed }
   if outcome.read_error is some(e) { return report_unreadable(e) }
   if outcome.tally.refused > 0 { exit_lines_refused } else { 0 }
-}
-
-fn report_problem(problem: Problem) -> u8 {
-  exit_code = match problem {
-    :finished | :wrong_gap(_) | :wrong_lateness(_) => exit_wrong_option
-    :in_state(_) | :in_store(_) | :lost_lines => exit_write_failed
-  }
-
-  io.report(exit_code, "visits: {problem}")
 }
 
 fn clash_with_state(options: Build) -> LogLine? {

@@ -32,12 +32,7 @@ State is Bytes { is_saved = true }
 pub data Loaded { state: State, uncounted: Additions? }
 
 // The state file of the run that's going, which keeps other runs out until it's dropped.
-pub unique type Journal {
-  file: io.File,
-  slots_at: Size,
-  additions: Additions,
-  pub readonly has_failed: Bool = false,
-}
+pub unique type Journal { file: io.File, slots_at: Size, additions: Additions }
 
 pub table Unusable | message: LogLine {
   empty            | "the file is empty"
@@ -100,13 +95,10 @@ pub fn State.save_and_lock(self, path: Path, is_new: Bool) -> Journal {
 // Notes that these lines are about to be written at this place in the store.
 pub fn Journal.note(edit self, at: Size, lines: [u8]) {
   @additions.add(at, lines)
-  @has_failed = true
   for index in 0..2 {
     @file.write_at(@slots_at + index * slot_bytes, encode_slot(@additions))
     @file.sync()
   }
-
-  @has_failed = false
 }
 
 fn State.encode(self) -> List<u8> {

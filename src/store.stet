@@ -4,6 +4,7 @@ import io
 import json
 import tasks
 import ./additions { Additions }
+import ./fault { blame }
 import ./fingerprint { Fingerprint, Mismatch }
 import ./state { Journal }
 import ./visit { Visit }
@@ -75,7 +76,8 @@ pub fn Store.fingerprint(edit self) -> Fingerprint {
   Fingerprint.of(@log.file, @log.size)
 }
 
-// The visits survive a power cut once this returns.
+// The visits survive a power cut once this returns. Fails with an io.Error if the store can't be
+// written, or with a Fault if it's the state that can't.
 pub fn Store.save(edit self, visits: [Visit]) {
   claim before Store.write(_, lines) {
     lines.bytes == lines_of(visits) and not Store.write returned _
@@ -111,7 +113,7 @@ fn Store.write(edit self, lines: Str) {
 
   // Whatever a failed attempt left would be a second copy.
   @log.cut_to(@log.synced_size)
-  if edit @journal is some(journal) { journal.note(@log.size, lines) }
+  if edit @journal is some(journal) { blame(:state, () => journal.note(@log.size, lines)) }
   @log.add(lines)
   @log.sync()
 }

@@ -1,6 +1,7 @@
 // One run's turn at a state and its store. The run counts once `commit` has replaced the state.
 import io
 import time
+import ./fault { Fault, blame }
 import ./fingerprint { Fingerprint }
 import ./pipeline { Settings }
 import ./state { Loaded, State }
@@ -9,26 +10,24 @@ import ./views { View }
 import ./watermark { Period }
 import ./worker { Outcome }
 
-// The wrong gap or lateness comes with the right one.
-pub type Problem =
-  | finished
-  | wrong_gap(Period)
-  | wrong_lateness(Period)
-  | in_state(LogLine)
-  | in_store(LogLine)
-  | lost_lines
+// Why the options don't suit the state. The wrong gap or lateness comes with the right one.
+pub type Conflict = finished | wrong_gap(Period) | wrong_lateness(Period)
 
-pub Problem is Shown {
+pub Conflict is Shown {
   fn text(self) -> LogLine {
     match self {
       :finished => "the state is finished, so no run can carry on from it"
       :wrong_gap(gap) => "--gap has to be {as_option(gap)}, as in the first run"
       :wrong_lateness(lateness) => "--lateness has to be {as_option(lateness)}, as in the first run"
-      :in_state(cause) => "can't use the state: {cause}"
-      :in_store(cause) => "can't use the store: {cause}"
-      :lost_lines => "some refused lines weren't kept"
     }
   }
+}
+
+// Keeps a run from counting, though its state and its store are sound.
+pub type LinesNotKept {}
+
+pub LinesNotKept is Shown {
+  fn text(self) -> LogLine { "some refused lines weren't kept" }
 }
 
 // As somebody would type it, such as 30m and not 1800s.
@@ -42,9 +41,9 @@ pub unique type Turn {
   settings: Settings,
 }
 
+// Fails with a Conflict or a Fault.
 pub fn Turn.begin(state_path: Path, store_path: Path, delay: Duration, settings: Settings) -> Turn {
-  has_state = io.exists(state_path) catch e { fail Problem.in_state("{e}") }
-  if has_state {
+  if blame(:state, () => io.exists(state_path)) {
     carry_on(state_path, store_path, delay, settings)
   } else {
     begin_first(state_path, store_path, delay, settings)
@@ -53,23 +52,25 @@ pub fn Turn.begin(state_path: Path, store_path: Path, delay: Duration, settings:
 
 fn begin_first(state_path: Path, store_path: Path, delay: Duration, settings: Settings) -> Turn {
   // The store comes first, so that a crash can't leave a state without one.
-  had_store = io.exists(store_path) catch e { fail Problem.in_store("{e}") }
+  had_store = blame(:store, () => io.exists(store_path))
   var store = Store.create(store_path, delay) catch e {
-    if e.reason is :exists {
-      fail Problem.in_store("a first run needs one that's new or empty")
+    cause: LogLine = if e.reason is :exists {
+      "a first run needs one that's new or empty"
+    } else {
+      "{e}"
     }
 
-    fail Problem.in_store("{e}")
+    fail Fault { culprit: :store, cause }
   }
 
   first = state_of(settings, :running, Fingerprint {}, [])
-  store.journal = first.save_and_lock(state_path, is_new: true) catch e {
+  store.journal = blame(:state, () => first.save_and_lock(state_path, is_new: true)) catch fault {
     // The next run can use an empty store too, so it does no harm if this fails.
     if not had_store {
       remove_unused_store(state_path, store_path) catch _ {}
     }
 
-    fail Problem.in_state("{e}")
+    fail fault
   }
 
   Turn { store, carried: [], state_path, settings }
@@ -94,26 +95,19 @@ fn carry_on(state_path: Path, store_path: Path, delay: Duration, settings: Setti
 
   claim before State.save_and_lock(_, _, _) { Store.reopen returned _ }
 
-  old_file = state.open(state_path) catch e { fail Problem.in_state("{e}") }
-  Loaded { state: saved, uncounted } =
-    take (state.load(old_file) catch e { fail Problem.in_state("{e}") })
+  old_file = blame(:state, () => state.open(state_path))
+  Loaded { state: saved, uncounted } = take blame(:state, () => state.load(old_file))
   check_can_follow(saved, settings)
-  var store = Store.reopen(store_path, delay, saved.store, uncounted) catch e {
-    fail Problem.in_store("{e}")
-  }
-
+  var store = blame(:store, () => Store.reopen(store_path, delay, saved.store, uncounted))
   running = State { ..saved, phase: :running }
-  store.journal = running.save_and_lock(state_path, is_new: false) catch e {
-    fail Problem.in_state("{e}")
-  }
-
+  store.journal = blame(:state, () => running.save_and_lock(state_path, is_new: false))
   Turn { store, carried: take running.held, state_path, settings }
 }
 
 fn check_can_follow(saved: State, settings: Settings) {
-  if saved.phase is :finished { fail Problem.finished }
-  if settings.gap != saved.gap { fail Problem.wrong_gap(saved.gap) }
-  if settings.lateness != saved.lateness { fail Problem.wrong_lateness(saved.lateness) }
+  if saved.phase is :finished { fail Conflict.finished }
+  if settings.gap != saved.gap { fail Conflict.wrong_gap(saved.gap) }
+  if settings.lateness != saved.lateness { fail Conflict.wrong_lateness(saved.lateness) }
 }
 
 // Makes the run count, unless a write failed. If it finished the open visits, this closes the
@@ -121,7 +115,7 @@ fn check_can_follow(saved: State, settings: Settings) {
 pub fn Turn.commit(edit self, outcome: Outcome) {
   // The state is replaced only once the store has all the rest, and keeps just what the run held.
   claim before State.save(next, _) {
-    outcome.store_error is none
+    outcome.save_error is none
       and outcome.copy_error is none
       and io.Appender.sync returned _
       and (next.phase is :finished) == (outcome.held is none)
@@ -130,18 +124,13 @@ pub fn Turn.commit(edit self, outcome: Outcome) {
 
   claim succeeds == io.save returned _
 
-  if outcome.store_error is some(e) {
-    if @store.journal?.has_failed == true { fail Problem.in_state("{e}") }
-    fail Problem.in_store("{e}")
-  }
+  if outcome.save_error is some(fault) { fail fault }
+  if outcome.copy_error is not none { fail LinesNotKept {} }
 
-  if outcome.copy_error is not none { fail Problem.lost_lines }
-
-  stored = @store.fingerprint() catch e { fail Problem.in_store("{e}") }
+  stored = blame(:store, () => @store.fingerprint())
   phase: state.Phase = if outcome.held is none { :finished } else { :resting }
-  state_of(@settings, phase, stored, outcome.held else []).save(@state_path) catch e {
-    fail Problem.in_state("{e}")
-  }
+  next = state_of(@settings, phase, stored, outcome.held else [])
+  blame(:state, () => next.save(@state_path))
 }
 
 fn state_of(

@@ -3,6 +3,7 @@
 import io
 import queue
 import tasks
+import ./fault { Fault }
 import ./input { Piece, read_blocks }
 import ./pipeline { Pipeline, Settings }
 import ./refused { RefusedFile }
@@ -40,7 +41,7 @@ pub data Outcome {
   tally: Tally,
   held: List<View>?,
   read_error: io.Error?,
-  store_error: io.Error?,
+  save_error: Fault?,
   copy_error: io.Error?,  // from the file of refused lines
 }
 
@@ -56,7 +57,7 @@ pub fn run(
   edit store: Store,
 ) -> Outcome {
   // The outcome hides nothing that a task reported.
-  claim every store_visits returned failure { result.store_error == failure }
+  claim every store_visits returned failure { result.save_error == failure }
   claim every build_visits returned built {
     result.tally == built.tally and result.copy_error == built.copy_error
   }
@@ -73,7 +74,7 @@ pub fn run(
 
   queue.Queue<Piece>.new(max_waiting_pieces).with_handle(pieces => {
     queue.Queue<Visit>.new(max_waiting_visits).with_handle(visits => {
-      (store_error, (built, stop, held)) = tasks.all(
+      (save_error, (built, stop, held)) = tasks.all(
         () => {
           failure = tasks.uncanceled(forever, () => store_visits(visits, edit store))
 
@@ -96,7 +97,7 @@ pub fn run(
       )
 
       Built { tally, copy_error } = take built
-      Outcome { tally, held, read_error: stop.error(), store_error, copy_error }
+      Outcome { tally, held, read_error: stop.error(), save_error, copy_error }
     })
   })
 }
@@ -262,14 +263,19 @@ fn put_all(visits: Handle<Visit>, take finished: List<Visit>) -> Bool {
   true
 }
 
-fn store_visits(visits: Handle<Visit>, edit store: Store) -> io.Error? {
+fn store_visits(visits: Handle<Visit>, edit store: Store) -> Fault? {
   // All that comes off the queue is saved once, or else the failure is reported.
   claim after queue.pop_many<Visit> returned :ok(batch) { Store.save(_, batch) called }
   claim before Store.save(_, _) { Store.save.calls.size < queue.pop_many.calls.size }
   claim (result is none) == Store.save never failed
 
   while queue.pop_many(visits, max_waiting_visits) is :ok(batch) {
-    store.save(batch) catch e { return e }
+    store.save(batch) catch e {
+      return match e {
+        Fault(fault) => fault
+        io.Error(cause) => Fault { culprit: :store, cause: "{cause}" }
+      }
+    }
   }
 
   none
