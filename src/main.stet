@@ -10,6 +10,7 @@ import ./fault { Fault }
 import ./pipeline { Settings }
 import ./refused
 import ./screener { Tally }
+import ./state { State }
 import ./store { Store }
 import ./traffic
 import ./turn { Conflict, Turn }
@@ -76,6 +77,16 @@ fn build(options: Build) -> u8 {
     }
   }
 
+  // A run that's refused reads no input.
+  claim if Turn.begin failed _ { worker.run never called and result >= 2 }
+
+  // Without a state, no visit is left open. With one, a run has counted unless it exits with 3.
+  claim if options.state is none {
+    every worker.run returned outcome { outcome.held is none }
+  } else if worker.run called {
+    (result == 3) == not State.save returned _
+  }
+
   if (clash_with_state(options) else clash_with_refused(options)) is some(message) {
     return cli.report(cli.invalid("visits", message))
   }
@@ -94,75 +105,63 @@ fn build(options: Build) -> u8 {
   }
 
   settings = Settings { lanes: options.lanes, gap: options.gap, lateness: options.lateness }
-  match options.state {
-    some(state) => build_with_state(options, settings, state.path())
-    none => build_alone(options, settings)
-  }
-}
-
-fn build_alone(options: Build, settings: Settings) -> u8 {
-  // Without a state, no visit is left open.
-  claim every worker.run returned outcome { outcome.held is none }
-
-  var store = Store.create(options.store.path(), options.store_delay) catch e {
-    return io.report(exit_write_failed, "visits: can't start a new store: {e}")
-  }
-
-  (input, refused_path) = (options.file?.path(), options.refused?.path())
-  outcome = worker.run(input, refused_path, settings, [], :on_any_stop, edit store)
-  Log.line(tally_line(outcome.tally, store))
-  log_copy_error(outcome)
-  report_outcome(outcome)
-}
-
-// A signal stops only the reading, so it cancels neither the start nor the commit.
-fn build_with_state(options: Build, settings: Settings, state: Path) -> u8 {
-  // A run that's refused reads no input, and any other has counted unless it exits with 3.
-  claim if Turn.begin failed _ { worker.run never called and result >= 2 }
-  claim if worker.run called { (result == 3) == not Turn.commit returned _ }
-
-  var turn = tasks.uncanceled(forever, () => {
-    Turn.begin(state, options.store.path(), options.store_delay, settings)
-  }) catch e {
+  var turn = Turn.begin(
+    options.state?.path(),
+    options.store.path(),
+    options.store_delay,
+    settings,
+  ) catch e {
     return match e {
       Conflict(conflict) => io.report(exit_wrong_option, "visits: {conflict}")
       Fault(fault) => io.report(exit_write_failed, "visits: {fault}")
+      io.Error(cause) => io.report(exit_write_failed, "visits: can't start a new store: {cause}")
     }
   }
 
-  finishing: Finishing = if options.finish { :on_end_of_input } else { :in_later_run }
   (input, refused_path) = (options.file?.path(), options.refused?.path())
-  outcome = worker.run(input, refused_path, settings, turn.carried, finishing, edit turn.store)
-  var failure: LogLine? = none
-  tasks.uncanceled(forever, () => turn.commit(outcome)) catch e { failure = "{e}" }
-
-  held_views = turn.carried.size + outcome.tally.accepted - turn.store.view_count
-  Log.line("{tally_line(outcome.tally, turn.store)} held_views={held_views}")
-  log_copy_error(outcome)
-  if failure is some(cause) {
-    return io.report(exit_write_failed, "visits: this run has to be repeated: {cause}")
-  }
-
-  report_outcome(outcome)
+  outcome =
+    worker.run(input, refused_path, settings, turn.carried, options.finishing(), edit turn.store)
+  end_run(edit turn, outcome)
 }
 
-fn tally_line(tally: Tally, store: Store) -> LogLine {
-  "visits: accepted_views={tally.accepted} refused_lines={tally.refused} stored_visits={store.count}"
+fn Build.finishing(self) -> Finishing {
+  if @state is none { :on_any_stop } else if @finish { :on_end_of_input } else { :in_later_run }
 }
 
-// A full disk may fail the store too, and then both are reported.
-fn log_copy_error(outcome: Outcome) {
-  if outcome.copy_error is some(e) { Log.line("visits: can't write the refused lines: {e}") }
-}
+// Makes the run count if it can, and prints its tally and what went wrong. Returns the exit code.
+fn end_run(edit turn: Turn, outcome: Outcome) -> u8 {
+  var commit_error: LogLine? = none
+  tasks.uncanceled(forever, () => turn.commit(outcome)) catch e { commit_error = "{e}" }
+  Log.line(tally_line(outcome.tally, turn))
 
-fn report_outcome(outcome: Outcome) -> u8 {
-  if outcome.save_error is some(Fault { cause, .. }) {
-    return io.report(exit_write_failed, "visits: the store failed, and lacks some visits: {cause}")
-  }
-
-  if outcome.copy_error is not none { return exit_write_failed }
+  failures = write_failures(outcome, commit_error)
+  for failure in failures { Log.line("visits: {failure}") }
+  if not failures.is_empty() { return exit_write_failed }
   if outcome.read_error is some(e) { return report_unreadable(e) }
   if outcome.tally.refused > 0 { exit_lines_refused } else { 0 }
+}
+
+fn tally_line(tally: Tally, turn: Turn) -> LogLine {
+  var line: LogLine = "visits: accepted_views={tally.accepted} refused_lines={tally.refused}"
+  line.add(" stored_visits={turn.store.count}")
+  if turn.state_path is not none {
+    line.add(" held_views={turn.carried.size + tally.accepted - turn.store.view_count}")
+  }
+
+  line
+}
+
+// There may be two, since a full disk can fail both the refused lines and the store.
+fn write_failures(outcome: Outcome, commit_error: LogLine?) -> List<LogLine> {
+  var failures = List<LogLine>()
+  if outcome.copy_error is some(e) { failures.push("can't write the refused lines: {e}") }
+  if commit_error is some(e) {
+    failures.push("this run has to be repeated: {e}")
+  } else if outcome.save_error is some(fault) {
+    failures.push("the store failed, and lacks some visits: {fault.cause}")
+  }
+
+  failures
 }
 
 fn clash_with_state(options: Build) -> LogLine? {

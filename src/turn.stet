@@ -1,5 +1,7 @@
-// One run's turn at a state and its store. The run counts once `commit` has replaced the state.
+// One run's turn at its store, and at its state if it has one. A run with a state counts once
+// `commit` has replaced that state.
 import io
+import tasks
 import time
 import ./fault { Fault, blame }
 import ./fingerprint { Fingerprint }
@@ -37,17 +39,34 @@ fn as_option(length: Period) -> Text { time.format_duration(length).replace("m0s
 pub unique type Turn {
   pub store: Store,
   pub readonly carried: List<View>,
-  state_path: Path,
+  pub readonly state_path: Path?,
   settings: Settings,
 }
 
-// Fails with a Conflict or a Fault.
-pub fn Turn.begin(state_path: Path, store_path: Path, delay: Duration, settings: Settings) -> Turn {
-  if blame(:state, () => io.exists(state_path)) {
-    carry_on(state_path, store_path, delay, settings)
-  } else {
-    begin_first(state_path, store_path, delay, settings)
+// With a state, this fails with a Conflict or a Fault. Without one, it fails as Store.create does.
+pub fn Turn.begin(
+  state_path: Path?,
+  store_path: Path,
+  delay: Duration,
+  settings: Settings,
+) -> Turn {
+  claim if succeeds { (result.state_path is none) == (state_path is none) }
+
+  path = state_path else return Turn {
+    store: Store.create(store_path, delay),
+    carried: [],
+    state_path: none,
+    settings,
   }
+
+  // A signal stops only the reading, so it cancels neither this nor the commit.
+  tasks.uncanceled(forever, () => {
+    if blame(:state, () => io.exists(path)) {
+      carry_on(path, store_path, delay, settings)
+    } else {
+      begin_first(path, store_path, delay, settings)
+    }
+  })
 }
 
 fn begin_first(state_path: Path, store_path: Path, delay: Duration, settings: Settings) -> Turn {
@@ -111,7 +130,7 @@ fn check_can_follow(saved: State, settings: Settings) {
 }
 
 // Makes the run count, unless a write failed. If it finished the open visits, this closes the
-// state.
+// state. Without a state there's nothing to do, since each visit counts as soon as it's stored.
 pub fn Turn.commit(edit self, outcome: Outcome) {
   // The state is replaced only once the store has all the rest, and keeps just what the run held.
   claim before State.save(next, _) {
@@ -122,15 +141,16 @@ pub fn Turn.commit(edit self, outcome: Outcome) {
       and next.held == (outcome.held else [])
   }
 
-  claim succeeds == io.save returned _
+  claim succeeds == (@state_path is none or io.save returned _)
 
+  state_path = @state_path else return
   if outcome.save_error is some(fault) { fail fault }
   if outcome.copy_error is not none { fail LinesNotKept {} }
 
   stored = blame(:store, () => @store.fingerprint())
   phase: state.Phase = if outcome.held is none { :finished } else { :resting }
   next = state_of(@settings, phase, stored, outcome.held else [])
-  blame(:state, () => next.save(@state_path))
+  blame(:state, () => next.save(state_path))
 }
 
 fn state_of(
