@@ -1,12 +1,9 @@
 // The file that keeps the refused lines. Other runs may share it, and take turns by its lock. Other
 // programs may add to it, move it or empty it at any time, without the lock. An io.Appender would
 // fail then, and not say whether its lines were written, so this appends for itself.
-import backoff
 import io
 import unix { FileControl }
-
-// With the backoff's doubling pauses, this rides out about ten seconds of trouble.
-const max_attempts = 8
+import ./retries { with_retries }
 
 // How long to wait for another run's turn at the file to end.
 const turn_wait = 10s
@@ -44,7 +41,7 @@ pub fn RefusedFile.add(edit self, lines: [u8]) {
 
   if lines.is_empty() { return }
 
-  backoff.retry_any_failure(() => @write(lines), max_attempts) catch e {
+  with_retries(() => @write(lines)) catch e {
     @turn = none
     fail e
   }

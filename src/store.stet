@@ -1,16 +1,13 @@
 // The slow store: a file with a line of JSON for each visit.
-import backoff
 import io
 import json
 import tasks
 import ./additions { Additions }
 import ./fault { blame }
 import ./fingerprint { Fingerprint, Mismatch }
+import ./retries { with_retries }
 import ./state { Journal }
 import ./visit { Visit }
-
-// With the backoff's doubling pauses, this rides out about ten seconds of trouble.
-const max_attempts = 8
 
 // `count` is the number of visits that are safely stored by this run, and `view_count` their views.
 pub unique type Store {
@@ -89,7 +86,7 @@ pub fn Store.save(edit self, visits: [Visit]) {
   var lines = ""
   for visit in visits { lines.add("{json.encode(visit)}\n") }
 
-  backoff.retry_any_failure(() => @write(lines), max_attempts)
+  with_retries(() => @write(lines))
   @count += visits.size
   @view_count += visits.sum(visit => visit.views.size)
 }
