@@ -5,27 +5,29 @@ import io
 import unix { FileControl }
 import ./retries { with_retries }
 
-// How long to wait for another run's turn at the file to end.
-const turn_wait = 10s
+// How long to wait for another run to unlock the file.
+const lock_wait = 10s
 
 // A write that was to go at `at`. Any part of it may be in the file.
 data FailedWrite { at: Size, bytes: List<u8>, cause: io.Error }
 
-// Holds the file's lock until it's dropped.
-unique type Turn { file: io.File, failed: FailedWrite? = none }
+// Keeps other runs from the file until it's dropped. `failed` is a write that's still to be taken
+// back.
+unique type Lock { file: io.File, failed: FailedWrite? = none }
 
-// A turn lasts until a line is whole, so that no other run's lines can land inside it. Each write
-// goes to the file that has the name by then, which is made again if it's missing.
+// The lock is held until a line is whole, so that no other run's lines can land inside it. Each
+// write goes to the file that has the name by then, which is made again if it's missing.
 pub unique type RefusedFile {
   path: Path,
-  turn: Turn? = none,
+  lock: Lock? = none,
   pub readonly is_mid_line: Bool = false,
 }
 
 // Makes the file if it's missing. Fails if it can't be added to.
 pub fn prepare(path: Path) {
-  var file = RefusedFile.new(path)
-  sync(file.open_end(), path)  // The file has to last even if no line is ever refused.
+  // The file has to last even if no line is ever refused.
+  var held: Lock? = none
+  with_locked_end(path, edit held, (_, end) => sync(end, path))
 }
 
 pub fn RefusedFile.new(path: Path) -> RefusedFile { RefusedFile { path } }
@@ -42,12 +44,12 @@ pub fn RefusedFile.add(edit self, lines: [u8]) {
   if lines.is_empty() { return }
 
   with_retries(() => @write(lines)) catch e {
-    @turn = none
+    @lock = none
     fail e
   }
 
   @is_mid_line = not lines.ends_with("\n")
-  if not @is_mid_line { @turn = none }
+  if not @is_mid_line { @lock = none }
 }
 
 fn RefusedFile.write(edit self, lines: [u8]) {
@@ -64,51 +66,56 @@ fn RefusedFile.write(edit self, lines: [u8]) {
       and io.sync_parent returned _
   }
 
-  if edit @turn is some(earlier) { earlier.take_back() }
-  end = @open_end()
-  edit turn = @turn else panic("a turn has begun")
-  at = turn.file.size()
-  needs_newline = not @is_mid_line and is_within_line(turn.file, at)
-  bytes = concat([if needs_newline { "\n" } else { "" }, lines])
-  {
-    if FileControl.append(end.handle, bytes) is :failed(reason) { fail end.error(reason) }
-    sync(end, @path)
-  } catch cause {
-    // The longer this waited, the likelier it would be that something had been added after it.
-    turn.failed = FailedWrite { at, bytes, cause }
-    turn.take_back() catch _ {}
-    fail cause
-  }
+  // Nothing is added while the file may still hold part of an earlier try.
+  if edit @lock is some(lock) { lock.take_back() }
+  with_locked_end(@path, edit @lock, (edit lock, end) => {
+    at = lock.file.size()
+    needs_newline = not @is_mid_line and is_within_line(lock.file, at)
+    bytes = concat([if needs_newline { "\n" } else { "" }, lines])
+    append(end, @path, bytes) catch cause {
+      lock.abandon(FailedWrite { at, bytes, cause })
+      fail cause
+    }
+  })
 }
 
-// Opens the file that now has the name, to append to it, and has the turn at that file.
-fn RefusedFile.open_end(edit self) -> io.File {
+// Calls `use` with the lock on the file that now has the name, and with that file open to append
+// to. `held` is a lock that may be on that file already, and keeps the one that's used.
+fn with_locked_end(path: Path, edit held: Lock?, use: fn(edit Lock, io.File) fails io.Error) {
   loop {
-    if @turn is none { @turn = Turn.begin(@path) }
-    end = match FileControl.open_append(:path(@path), 0o666) {
-      :ok(handle) => io.File.of(handle, @path.display())
-      :failed(reason) => fail io.error(@path, reason)
+    if held is none { held = Lock.acquire(path) }
+    end = open_end(path)
+    if edit held is some(lock) and lock.file.stat().is_same_file(end.stat()) {
+      return use(edit lock, end)
     }
 
-    if @turn is some(turn) and turn.file.stat().is_same_file(end.stat()) { return end }
-    @turn = none
+    // The file has been moved or removed since it was locked.
+    held = none
   }
 }
 
-fn Turn.begin(path: Path) -> Turn {
+fn Lock.acquire(path: Path) -> Lock {
   // Opening a pipe or a device could disturb it.
   if io.stat(path) is some(found) and found.kind is not :file {
     fail io.error(path, if found.kind is :folder { :is_folder } else { :not_file })
   }
 
   file = io.open_to_write(path, durable: false)
-  file.lock(turn_wait)
-  Turn { file }
+  file.lock(lock_wait)
+  Lock { file }
+}
+
+// Takes the write back at once if it can, since the longer that waited, the likelier it would be
+// that something had been added after it. If it can't, that's left for the next try to do or
+// report.
+fn Lock.abandon(edit self, take failed: FailedWrite) {
+  @failed = failed
+  @take_back() catch _ {}
 }
 
 // Removes what a failed write left, which would be a second copy. If another program's bytes are
 // among those, they all stay, and this fails as that write did.
-fn Turn.take_back(edit self) {
+fn Lock.take_back(edit self) {
   // All that's cut has just been read, and is the start of what that write was to add.
   claim before io.File.resize(_, size) {
     (old @failed) is some(failed)
@@ -138,6 +145,18 @@ fn Turn.take_back(edit self) {
 // The file may have been emptied since `at` was its size.
 fn is_within_line(file: io.File, at: Size) -> Bool {
   at > 0 and file.read_exact(at - 1, 1) is some(last) and last != "\n".bytes
+}
+
+fn open_end(path: Path) -> io.File {
+  match FileControl.open_append(:path(path), 0o666) {
+    :ok(handle) => io.File.of(handle, path.display())
+    :failed(reason) => fail io.error(path, reason)
+  }
+}
+
+fn append(end: io.File, path: Path, bytes: [u8]) {
+  if FileControl.append(end.handle, bytes) is :failed(reason) { fail end.error(reason) }
+  sync(end, path)
 }
 
 // Whoever has removed the file has taken the lines with it, so they mustn't be written again.
