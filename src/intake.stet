@@ -12,10 +12,10 @@ pub table Refusal | message: LogLine {
   repeated        | "a view with this id was already accepted"
 }
 
-// `until` is the gap after the view's time. Its id is remembered until the watermark passes that.
-data Receipt { until: Moment, id: Text }
+// When an id is forgotten: once the watermark passes `until`, which is the gap after its view.
+data Expiry { until: Moment, id: Text }
 
-fn Receipt.is_before(self, other: Receipt) -> Bool { @until < other.until }
+fn Expiry.is_before(self, other: Expiry) -> Bool { @until < other.until }
 
 pub type Intake {
   pub readonly gap: Period,
@@ -23,38 +23,38 @@ pub type Intake {
   newest: Moment? = none,
   // An id is forgotten once any copy within the gap of its view would be late anyway.
   recent_ids: Set<Text> = Set(),
-  receipts: Heap<Receipt> = Heap(),
+  expiries: Heap<Expiry> = Heap(),
   pub readonly accepted: ProofOnly<List<View>> = proof_only([]),
 }
-  // No view is accepted twice, however long after the first copy the second comes.
+  // No two accepted views have both the same id and the same time.
   claim are_distinct(@accepted)
   claim every view in @accepted { @newest is some(newest) and view.at <= newest }
   claim @newest is none or any view in @accepted { view.at == @newest }
   // An id is remembered for just as long as its view is within the gap plus the lateness.
-  claim is_heap(@receipts.items(), Receipt.is_before)
+  claim is_heap(@expiries.items(), Expiry.is_before)
   claim every id: Text {
-    @receipts.items().count(receipt => receipt.id == id) == if @recent_ids.has(id) { 1 } else { 0 }
+    @expiries.items().count(expiry => expiry.id == id) == if @recent_ids.has(id) { 1 } else { 0 }
   }
-  claim are_recent(@receipts.items(), @accepted, @gap, watermark_of(@newest, @lateness))
+  claim are_recent(@expiries.items(), @accepted, @gap, watermark_of(@newest, @lateness))
 
-// Whether the receipts are for just the accepted views whose ids are still to be remembered.
+// Whether the expiries are for just the accepted views whose ids are still to be remembered.
 spec fn are_recent(
-  receipts: [Receipt],
+  expiries: [Expiry],
   accepted: [View],
   gap: Period,
   watermark: Watermark,
 ) -> Bool {
-  (every receipt in receipts { not watermark.has_passed(receipt.until) })
-    and are_for(receipts, accepted, gap, watermark)
+  (every expiry in expiries { not watermark.has_passed(expiry.until) })
+    and are_for(expiries, accepted, gap, watermark)
 }
 
-spec fn are_for(receipts: [Receipt], accepted: [View], gap: Period, watermark: Watermark) -> Bool {
-  (every receipt in receipts {
-    any view in accepted { view.id == receipt.id and view.at + gap == receipt.until }
+spec fn are_for(expiries: [Expiry], accepted: [View], gap: Period, watermark: Watermark) -> Bool {
+  (every expiry in expiries {
+    any view in accepted { view.id == expiry.id and view.at + gap == expiry.until }
   })
     and every view in accepted {
       watermark.has_passed(view.at + gap)
-        or any receipt in receipts { receipt.id == view.id and receipt.until >= view.at + gap }
+        or any expiry in expiries { expiry.id == view.id and expiry.until >= view.at + gap }
     }
 }
 
@@ -70,18 +70,18 @@ pub fn Intake.resume(gap: Period, lateness: Duration, held: [View]) -> Intake? {
 
   newest = held.last()?.at
   watermark = watermark_of(newest, lateness)
-  var recent_ids = Set<Text>(), receipts = Heap<Receipt>()
+  var recent_ids = Set<Text>(), expiries = Heap<Expiry>()
   for at, view in reverse held {
     invariant every j in at..held.size {
       every i in max(at - 1, 0)..j { held[i].is_before(held[j]) }
     }
 
-    invariant is_heap(receipts.items(), Receipt.is_before)
+    invariant is_heap(expiries.items(), Expiry.is_before)
     invariant every id: Text {
-      receipts.items().count(each => each.id == id) == if recent_ids.has(id) { 1 } else { 0 }
+      expiries.items().count(each => each.id == id) == if recent_ids.has(id) { 1 } else { 0 }
     }
 
-    invariant are_recent(receipts.items(), held[at..], gap, watermark)
+    invariant are_recent(expiries.items(), held[at..], gap, watermark)
 
     if at > 0 and not held[at - 1].is_before(view) { return none }
     if watermark.has_passed(view.at + gap) { continue }
@@ -89,13 +89,13 @@ pub fn Intake.resume(gap: Period, lateness: Duration, held: [View]) -> Intake? {
     // An older state may hold an id twice, but only once within the lateness. The later view
     // decides how long it's remembered.
     if recent_ids.add(view.id) {
-      receipts.push(Receipt { until: view.at + gap, id: view.id }, Receipt.is_before)
+      expiries.push(Expiry { until: view.at + gap, id: view.id }, Expiry.is_before)
     } else if not watermark.has_passed(view.at) {
       return none
     }
   }
 
-  Intake { gap, lateness, newest, recent_ids, receipts, accepted: proof_only(held) }
+  Intake { gap, lateness, newest, recent_ids, expiries, accepted: proof_only(held) }
 }
 
 pub fn Intake.watermark(self) -> Watermark { watermark_of(@newest, @lateness) }
@@ -148,16 +148,16 @@ pub fn Intake.admit(edit self, view: View, now: Moment, received: Moment? = none
   @newest = newest
   @accepted = proof_only(@accepted + [view])
   @recent_ids.add(view.id)
-  @receipts.push(Receipt { until: view.at + @gap, id: view.id }, Receipt.is_before)
+  @expiries.push(Expiry { until: view.at + @gap, id: view.id }, Expiry.is_before)
 
-  while watermark.pop_passed(edit @receipts, Receipt.is_before, it => it.until) is some(receipt) {
-    invariant is_heap(@receipts.items(), Receipt.is_before)
+  while watermark.pop_passed(edit @expiries, Expiry.is_before, it => it.until) is some(expiry) {
+    invariant is_heap(@expiries.items(), Expiry.is_before)
     invariant every id: Text {
-      @receipts.items().count(each => each.id == id) == if @recent_ids.has(id) { 1 } else { 0 }
+      @expiries.items().count(each => each.id == id) == if @recent_ids.has(id) { 1 } else { 0 }
     }
 
-    invariant are_for(@receipts.items(), @accepted, @gap, watermark)
+    invariant are_for(@expiries.items(), @accepted, @gap, watermark)
 
-    @recent_ids.swap_remove(receipt.id)
+    @recent_ids.swap_remove(expiry.id)
   }
 }
