@@ -20,11 +20,11 @@ fn Expiry.is_before(self, other: Expiry) -> Bool { @until < other.until }
 pub type Intake {
   pub readonly gap: Period,
   pub readonly lateness: Duration,
-  newest: Moment? = none,
+  newest: Moment?,
   // An id is forgotten once any copy within the gap of its view would be late anyway.
-  recent_ids: Set<Text> = Set(),
-  expiries: Heap<Expiry> = Heap(),
-  pub readonly accepted: ProofOnly<List<View>> = proof_only([]),
+  recent_ids: Set<Text>,
+  expiries: Heap<Expiry>,
+  pub readonly accepted: ProofOnly<List<View>>,
 }
   // No two accepted views have both the same id and the same time.
   claim are_distinct(@accepted)
@@ -58,15 +58,17 @@ spec fn are_for(expiries: [Expiry], accepted: [View], gap: Period, watermark: Wa
     }
 }
 
-pub fn Intake.new(gap: Period, lateness: Duration) -> Intake { Intake { gap, lateness } }
-
-// Carries on from an earlier intake. `held` has some of the views that it accepted, including all
-// whose ids it remembered, in order of event time. Returns none if they can't be that.
+// Carries on from an earlier intake, or starts afresh if nothing is held. `held` has some of the
+// views that it accepted, including all whose ids it remembered, in order of event time. Returns
+// none if they can't be that.
+//
 // They aren't admitted again, since the clock or an id that was reused could now get one refused.
 pub fn Intake.resume(gap: Period, lateness: Duration, held: [View]) -> Intake? {
   claim if result is some(intake) {
     intake.accepted == held and intake.gap == gap and intake.lateness == lateness
   }
+
+  claim if held.is_empty() { result is not none }
 
   newest = held.last()?.at
   watermark = watermark_of(newest, lateness)

@@ -2,8 +2,12 @@ import ./samples { minute, view }
 
 const now = minute(1000)
 
+pub fn empty_intake(gap: Period, lateness: Duration) -> Intake {
+  Intake.resume(gap, lateness, []) else panic("an intake can start from no views")
+}
+
 test "a view may be exactly as late as is allowed, and no later" {
-  var intake = Intake.new(30m, 10m)
+  var intake = empty_intake(30m, 10m)
   intake.admit(view("a", 50), now)
   intake.admit(view("b", 40), now)
   expect intake.admit(View { ..view("c", 40), at: minute(40) - 1us }, now) fails :late
@@ -11,7 +15,7 @@ test "a view may be exactly as late as is allowed, and no later" {
 }
 
 test "a view from the future makes no other view late" {
-  var intake = Intake.new(30m, 10m)
+  var intake = empty_intake(30m, 10m)
   expect intake.admit(view("a", 50_000_000), now) fails :future
   expect intake.admit(view("a", 1002), now) fails :future
   intake.admit(view("b", 1), now)
@@ -19,13 +23,13 @@ test "a view from the future makes no other view late" {
 }
 
 test "a view that's ahead of when it was received is from the future, even if it's late too" {
-  var intake = Intake.new(30m, 10m)
+  var intake = empty_intake(30m, 10m)
   intake.admit(view("a", 50), now)
   expect intake.admit(view("a", each(5, 50)), now, received: minute(0)) fails :future
 }
 
 test "a view that is sent again is never accepted again" (minutes: List<u8>) {
-  var intake = Intake.new(30m, 10m), accepted = Set<u8>()
+  var intake = empty_intake(30m, 10m), accepted = Set<u8>()
   for at in minutes + minutes {
     intake.admit(view("a", at), now) catch _ { continue }
     expect accepted.add(at)
@@ -33,14 +37,14 @@ test "a view that is sent again is never accepted again" (minutes: List<u8>) {
 }
 
 test "ids are kept only for the gap plus the lateness" {
-  var intake = Intake.new(30m, 10m)
+  var intake = empty_intake(30m, 10m)
   for at in 0..=500 { intake.admit(view("a", at), now) }
   expect intake.recent_ids.size == 41
   expect intake.admit(view("a", 490), now) fails :repeated
 }
 
 test "an id may be used again only once its view is beyond the gap plus the lateness" {
-  var intake = Intake.new(30m, 10m)
+  var intake = empty_intake(30m, 10m)
   again = View { ..view("b", 35), id: "a0" }
   intake.admit(view("a", 0), now)
   intake.admit(view("a", 40), now)

@@ -34,18 +34,8 @@ pub type Pipeline {
 
 pub spec fn Pipeline.gap(self) -> Period { @builder.gap() }
 
-pub fn Pipeline.new(settings: Settings) -> Pipeline {
-  claim result.intake.accepted.is_empty() and result.finished.is_empty()
-  claim result.gap() == settings.gap and result.intake.lateness == settings.lateness
-
-  Pipeline {
-    intake: Intake.new(settings.gap, settings.lateness),
-    builder: Builder.new(settings.lanes, settings.gap),
-  }
-}
-
 // Carries on from what `suspend` returned, with the same gap and lateness but any lanes. Returns
-// none if it can't have returned these views.
+// none if it can't have returned these views. A first run resumes from no views.
 //
 // The views are all that it takes. They include the newest, and every one whose id is remembered,
 // since its visit is open for at least that long. And they make the same visits without the
@@ -59,6 +49,8 @@ pub fn Pipeline.resume(settings: Settings, held: [View]) -> Pipeline? {
       and pipeline.gap() == settings.gap
       and pipeline.intake.lateness == settings.lateness
   }
+
+  claim if held.is_empty() { result is not none }
 
   intake = try Intake.resume(settings.gap, settings.lateness, held)
   var builder = Builder.new(settings.lanes, settings.gap)

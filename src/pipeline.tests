@@ -3,6 +3,10 @@ import ./model
 import ./samples { minute, view }
 import ./views { Arrival, Name }
 
+pub fn empty_pipeline(settings: Settings) -> Pipeline {
+  Pipeline.resume(settings, []) else panic("a pipeline can start from no views")
+}
+
 data Outcome { accepted: List<View> = [], visits: List<Visit> = [] }
 
 fn build(
@@ -17,7 +21,7 @@ fn build(
 
 // Adds the views in the order given, and advances after each `batch` of them.
 fn replay(arrivals: [Arrival], settings: Settings, batch: Int) -> Outcome {
-  var pipeline = Pipeline.new(settings), outcome = Outcome {}
+  var pipeline = empty_pipeline(settings), outcome = Outcome {}
   for together in arrivals.chunks(batch) {
     for arrival in together {
       pipeline.add(arrival.view, minute(1_000_000), arrival.received) catch _ { continue }
@@ -171,7 +175,7 @@ test "a visit is finished as soon as no view can change it, and no sooner" (seed
   people = crowd(edit rng)
   expected = model.visits(people.views, people.gap)
   settings = Settings { lanes: 1 + rng.below(4), gap: people.gap, lateness: people.tick * 4 }
-  var pipeline = Pipeline.new(settings), finished = List<Visit>(), newest = minute(0)
+  var pipeline = empty_pipeline(settings), finished = List<Visit>(), newest = minute(0)
   for arrival in people.delayed(4, edit rng) {
     pipeline.add(arrival, minute(1_000_000))
     newest = max(newest, arrival.at)
@@ -190,7 +194,7 @@ test "suspending and resuming with any lanes changes no refusal and no visit" (s
   lateness = people.tick * pick([0, 2, 4, 30], edit rng)
   settings = Settings { lanes: 1, gap: people.gap, lateness }
   id_count = pick([3, 10, 1_000_000], edit rng)
-  var whole = Pipeline.new(settings), divided = Pipeline.new(settings)
+  var whole = empty_pipeline(settings), divided = empty_pipeline(settings)
   for original in people.delayed(6, edit rng) {
     arrival = View { ..original, id: "v{rng.below(id_count)}" }
     expect answer(edit divided, arrival) == answer(edit whole, arrival)
@@ -216,7 +220,7 @@ test "copies within the gap of each other count at most once, however often they
   input = people.delayed(6, edit rng)
   lateness = people.tick * pick([0, 2, 4, 30], edit rng)
   settings = Settings { lanes: 2, gap: people.gap, lateness }
-  var pipeline = Pipeline.new(settings), finished = List<Visit>()
+  var pipeline = empty_pipeline(settings), finished = List<Visit>()
 
   // Each run starts from the top, and may be stopped anywhere.
   for stop in [rng.below(input.size + 1), rng.below(input.size + 1), input.size, input.size] {
@@ -238,7 +242,7 @@ fn answer(edit pipeline: Pipeline, arrival: View) -> Text {
 
 test "a visit stays whole when one that interrupted it on its device has been finished" {
   settings = Settings { lanes: 2, gap: 30m, lateness: 0s }
-  var pipeline = Pipeline.new(settings)
+  var pipeline = empty_pipeline(settings)
   for each in [view("a", 0, "ann"), view("a", 1, "bob"), view("a", 30, "ann"), view("a", 40)] {
     pipeline.add(each, minute(1000))
   }

@@ -1,4 +1,4 @@
-import ./intake { Intake }
+import ./intake { empty_intake }
 
 fn generated(seed: Int, max_delay: Duration) -> List<View> {
   var views = List<View>()
@@ -13,6 +13,6 @@ test "a delay changes only the order of the views" (seed: Int) {
 }
 
 test "every view is accepted if the lateness allows for the delay" (seed: Int) {
-  var intake = Intake.new(30m, 5m)
+  var intake = empty_intake(30m, 5m)
   for view in generated(seed, 5m) { intake.admit(view, Clock.now()) }
 }

@@ -1,5 +1,6 @@
 import json
 import system { FakeDisk, FakeStdin }
+import ./pipeline { empty_pipeline }
 import ./samples { ids, view }
 
 with Fs, Disk, FileInfo, FileControl = FakeDisk.new()
@@ -33,7 +34,7 @@ fn accepted_with_slow_store(
   refused_path: Path? = none,
   lag: Duration = 0s,
 ) -> List<Text> {
-  var pipeline = Pipeline.new(Settings { lanes: 2, gap: 0s, lateness: 1m })
+  var pipeline = empty_pipeline(Settings { lanes: 2, gap: 0s, lateness: 1m })
   (_, _, stored) = queue.Queue<Piece>.new(max_waiting_pieces).with_handle(pieces => {
     queue.Queue<Visit>.new(1).with_handle(
       visits => tasks.all(
