@@ -10,7 +10,6 @@ import ./fault { Fault }
 import ./pipeline { Settings }
 import ./refused
 import ./screener { Tally }
-import ./state { State }
 import ./store { Store }
 import ./traffic
 import ./turn { Conflict, Turn }
@@ -81,10 +80,10 @@ fn build(options: Build) -> u8 {
   claim if Turn.begin failed _ { worker.run never called and result >= 2 }
 
   // Without a state, no visit is left open. With one, a run has counted unless it exits with 3.
-  claim if options.state is none {
-    every worker.run returned outcome { outcome.held is none }
-  } else if worker.run called {
-    (result == 3) == not State.save returned _
+  claim every worker.run returned outcome { options.state is not none or outcome.held is none }
+  claim before Turn.commit(turn, _) { (turn.state_path is none) == (options.state is none) }
+  claim if options.state is not none and worker.run called {
+    (result == 3) == not Turn.commit returned _
   }
 
   if (clash_with_state(options) else clash_with_refused(options)) is some(message) {

@@ -14,12 +14,19 @@ pub unique type Screener {
   refused_file: RefusedFile?,
 }
 
+pub spec fn Screener.has_file(self) -> Bool { @refused_file is not none }
+
 pub fn Screener.new(refused_path: Path?) -> Screener {
   Screener { refused_file: refused_path.map(path => RefusedFile.new(path)) }
 }
 
 // Fails if the refused lines can't be copied. They're copied in one write, since each is synced.
 pub fn Screener.screen(edit self, batch: [Piece], edit pipeline: Pipeline) {
+  claim after Pipeline.add failed _ { Tally.refuse called }
+  claim @tally.refused == (old @tally).refused + Tally.refuse.calls.size
+  claim fails == RefusedFile.add failed _
+  claim @has_file() == (old self).has_file()
+
   var refused_bytes = List<u8>()
   for at, lines in take parallel.map(batch, piece => piece.parse()) {
     refused_at = @screen_lines(lines, edit pipeline)
@@ -34,6 +41,9 @@ pub fn Screener.is_mid_line(self) -> Bool { @refused_file is some(file) and file
 
 // Returns the indexes of the lines that are refused.
 fn Screener.screen_lines(edit self, take lines: List<Line>, edit pipeline: Pipeline) -> List<Size> {
+  claim after Pipeline.add failed _ { Tally.refuse called }
+  claim @tally.refused == (old @tally).refused + Tally.refuse.calls.size
+
   var refused_at = List<Size>()
   for index, line in take lines {
     @line_number += 1

@@ -200,20 +200,28 @@ fn pass_on_finished(
   finished = pipeline.advance()
   if not screener.is_mid_line() { return put_all(visits, finished) }
 
-  // A side that failed would cancel the other, and lose its visits.
   (copy_error, has_put) = tasks.all(
-    () => {
-      while screener.is_mid_line() {
-        screener.screen(next_overflow(pieces), edit pipeline) catch e { return some(e) }
-      }
-
-      none
-    },
+    () => screen_rest_of_line(pieces, edit screener, edit pipeline),
     () => put_all(visits, finished),
   )
 
   if copy_error is some(e) { fail e }
   has_put
+}
+
+// This returns its failure, since failing would cancel the visits that are being passed on.
+fn screen_rest_of_line(
+  pieces: Handle<Piece>,
+  edit screener: Screener,
+  edit pipeline: Pipeline,
+) -> io.Error? {
+  while screener.is_mid_line() {
+    invariant screener.tally.refused == (old screener).tally.refused + Tally.refuse.calls.size
+
+    screener.screen(next_overflow(pieces), edit pipeline) catch e { return e }
+  }
+
+  none
 }
 
 // Waits for more of a line that's too long, and returns all of it that has come. If the input
