@@ -45,7 +45,7 @@ test "ids are kept only for the gap plus the lateness" {
 
 test "an id may be used again only once its view is beyond the gap plus the lateness" {
   var intake = empty_intake(30m, 10m)
-  again = View { ..view("b", 35), id: "a0" }
+  again = view("b", 35, id: "a0")
   intake.admit(view("a", 0), now)
   intake.admit(view("a", 40), now)
   expect intake.admit(again, now) fails :repeated
@@ -58,7 +58,7 @@ test "an id may be used again only once its view is beyond the gap plus the late
 }
 
 test "an intake resumes from views that share an id, if only one is within the lateness" {
-  again = View { ..view("b", 5), id: "a0" }
+  again = view("b", 5, id: "a0")
   expect Intake.resume(30m, 10m, [view("a", 0), again, view("c", 10)]) is none
 
   var intake = Intake.resume(30m, 10m, [view("a", 0), again, view("c", 11)]) else panic("refused")
@@ -67,9 +67,9 @@ test "an intake resumes from views that share an id, if only one is within the l
 }
 
 test "an id that a state holds twice is remembered for as long as its later view is" {
-  held = [view("a", 0), View { ..view("b", 5), id: "a0" }, view("c", 11)]
+  held = [view("a", 0), view("b", 5, id: "a0"), view("c", 11)]
   var intake = Intake.resume(30m, 10m, held) else panic("refused")
-  again = View { ..view("b", 45), id: "a0" }
+  again = view("b", 45, id: "a0")
   intake.admit(view("c", 45), now)
   expect intake.admit(again, now) fails :repeated
 

@@ -6,13 +6,11 @@ import server/scenarios {
 }
 import tasks
 import ./model
-import ./samples { minute, view }
+import ./samples { lines, minute, view }
 import ./views { Name, View }
 import ./visit { Visit }
 
 fn with_tool(scene: fn()) { scenarios.run(main, autostart: false, scene) }
-
-fn lines(views: [View]) -> Text { views.map(each => "{json.encode(each)}\n").join("") }
 
 fn stored_visits() -> List<Visit> {
   (read_file("out") else "").lines()
@@ -73,18 +71,16 @@ test "two users whose names end in half a character don't become one person" wit
   })
 }
 
-// A view as a sender writes it. `received` is JSON, and is left out if it's none.
-fn sent(id: Int, device: Str, at: Str, received: Str? = none, page: Str = "/") -> Text {
-  fields = json.object().put("id", "{id}").text("device", device).text("at", at).text("page", page)
-  last = if received is some(value) { `,"received":` + value } else { "" }
-  fields.finish().trim_suffix("}") + last + "}\n"
+// The view's line, with this JSON as its `received`.
+fn with_received(sent: View, received: Str) -> Text {
+  json.encode(sent).trim_suffix("}") + `,"received":` + received + "}\n"
 }
 
 test "in a replay, a view dated a month after it was received costs only itself" with scenarios {
-  input = sent(1, "a", "2024-05-01T10:00:00Z", `"2024-05-01T10:00:01Z"`)
-    + sent(2, "b", "2024-06-01T10:01:00Z", `"2024-05-01T10:01:00Z"`)
-    + sent(3, "a", "2024-05-01T10:02:00Z", `"2024-05-01T10:02:01Z"`, "/cart")
-    + sent(4, "a", "2024-05-01T10:03:00Z", `"2024-05-01T10:03:01Z"`, "/checkout/shipping")
+  input = with_received(view("a", 0), `"1970-01-01T00:00:01Z"`)
+    + with_received(view("b", 31 * 24 * 60 + 1), `"1970-01-01T00:01:00Z"`)
+    + with_received(view("a", 2, page: "/cart"), `"1970-01-01T00:02:01Z"`)
+    + with_received(view("a", 3, page: "/checkout/shipping"), `"1970-01-01T00:03:01Z"`)
   with_tool(() => {
     write_file("in", input)
     expect run_command("build in --store out") == CommandResult {
@@ -93,7 +89,7 @@ test "in a replay, a view dated a month after it was received costs only itself"
         + "visits: accepted_views=3 refused_lines=1 stored_visits=1\n",
     }
 
-    expect stored() == "1 3 4"
+    expect stored() == "a0 a2 a3"
     expect stored_visits()[0].checkout.map(reached => reached.step) == [:cart, :shipping]
   })
 }
@@ -109,27 +105,27 @@ fn expect_refused(input: Str, line_number: Int, reason: Str) {
 const future = "the view is dated in the future"
 
 test "a fast clock on the first line makes no other view late" with scenarios {
-  input = sent(1, "b", "2024-05-01T11:00:00Z", `"2024-05-01T10:00:00Z"`)
-    + sent(2, "a", "2024-05-01T10:00:05Z", `"2024-05-01T10:00:06Z"`)
+  input = with_received(view("b", 60), `"1970-01-01T00:00:00Z"`)
+    + with_received(View { ..view("a", 0), at: minute(0) + 5s }, `"1970-01-01T00:00:06Z"`)
   with_tool(() => {
     expect_refused(input, 1, future)
-    expect stored() == "2"
+    expect stored() == "a0"
   })
 }
 
 test "a view may be exactly a minute ahead of when it was received, in any zone" with scenarios {
-  input = sent(1, "a", "2024-05-01T10:01:00Z", `"2024-05-01T12:00:00+02:00"`)
-    + sent(2, "b", "2024-05-01T10:01:00.000001Z", `"2024-05-01T10:00:00Z"`)
+  input = with_received(view("a", 1), `"1970-01-01T02:00:00+02:00"`)
+    + with_received(View { ..view("b", 1), at: minute(1) + 1us }, `"1970-01-01T00:00:00Z"`)
   with_tool(() => {
     expect_refused(input, 2, future)
-    expect stored() == "1"
+    expect stored() == "a1"
   })
 }
 
 test "a view from a fast clock doesn't use up its id" with scenarios {
-  input = sent(1, "a", "2024-05-01T10:05:00Z", `"2024-05-01T10:00:00Z"`)
-    + sent(1, "a", "2024-05-01T10:00:00Z", `"2024-05-01T10:00:02Z"`)
-    + sent(2, "a", "2024-05-01T09:52:00Z", `"2024-05-01T10:00:03Z"`)
+  input = with_received(view("a", 15, id: "1"), `"1970-01-01T00:10:00Z"`)
+    + with_received(view("a", 10, id: "1"), `"1970-01-01T00:10:02Z"`)
+    + with_received(view("a", 2, id: "2"), `"1970-01-01T00:10:03Z"`)
   with_tool(() => {
     expect_refused(input, 1, future)
     expect stored() == "2 1"
@@ -137,43 +133,43 @@ test "a view from a fast clock doesn't use up its id" with scenarios {
 }
 
 test "`received` may be hours after the view, null or missing, and orders nothing" with scenarios {
-  input = sent(1, "a", "2024-05-01T10:00:00Z", `"2024-05-01T15:00:00Z"`)
-    + sent(2, "a", "2024-05-01T09:55:00Z", "null")
-    + sent(3, "a", "2024-05-01T10:01:00Z")
+  input = with_received(view("a", 10), `"1970-01-01T05:10:00Z"`)
+    + with_received(view("a", 5), "null")
+    + lines([view("a", 11)])
   with_tool(() => {
     expect run_command("build --store out", input: input).exit_code == 0
-    expect stored() == "2 1 3"
+    expect stored() == "a5 a10 a11"
   })
 }
 
 test "a `received` that isn't a time makes its line malformed" with scenarios {
   received = each(`"yesterday"`, `""`, `"2024-05-01"`, "1714557600", "false", "[]", "\{}")
-  input = sent(1, "a", "2024-05-01T10:00:00Z", received) + sent(2, "a", "2024-05-01T10:01:00Z")
+  input = with_received(view("a", 0), received) + lines([view("a", 1)])
   with_tool(() => {
     result = run_command("build --store out", input: input)
     expect result.exit_code == 1
     expect result.stderr.starts_with(`visits: line 1 refused: "received": must be a date and time`)
-    expect stored() == "2"
+    expect stored() == "a1"
   })
 }
 
 test "a view ahead of the worker's clock is refused whenever it was received" with scenarios {
-  input = sent(1, "a", "2200-01-01T00:00:00Z", `"2200-01-01T00:00:01Z"`)
-    + sent(2, "a", "2024-05-01T10:00:00Z")
-    + sent(3, "a", "2024-05-01T10:01:00Z")
+  distant = minute(120_000_000)
+  input = with_received(View { ..view("a", 0), at: distant }, json.encode(distant + 1s))
+    + lines([view("a", 1), view("a", 2)])
   with_tool(() => {
     expect_refused(input, 1, future)
-    expect stored() == "2 3"
+    expect stored() == "a1 a2"
   })
 }
 
 test "a past time is believed if its line doesn't say when it was received" with scenarios {
-  input = sent(1, "a", "2024-05-01T10:00:00Z", `"2024-05-01T10:00:00Z"`)
-    + sent(2, "b", "2024-05-01T11:00:00Z")
-    + sent(3, "a", "2024-05-01T10:02:00Z", `"2024-05-01T10:02:00Z"`)
+  input = with_received(view("a", 0), `"1970-01-01T00:00:00Z"`)
+    + lines([view("b", 60)])
+    + with_received(view("a", 2), `"1970-01-01T00:02:00Z"`)
   with_tool(() => {
     expect_refused(input, 3, "the view is later than the allowed lateness")
-    expect stored() == "1 | 2"
+    expect stored() == "a0 | b60"
   })
 }
 
@@ -611,25 +607,13 @@ fn expect_no_run(command: Str, exit_code: Int, message: Str) {
   expect both_files() == before
 }
 
-// A view on 2024-05-01.
-fn in_may(id: Name, device: Name, time: Str, page: Name = "/", user: Name? = none) -> View {
-  View { id, device, at: json.decode<Moment>(json.encode("2024-05-01T{time}Z")), page, user }
-}
-
 test "a visit carries on through several runs, until one finishes it" with scenarios {
-  cart = in_may("3", "phone", "10:05:00", "/cart")
-  first = lines([
-    in_may("1", "kiosk", "09:00:00"),
-    View { ..in_may("2", "phone", "10:00:00", user: "ann"), source: "ads" },
-    cart,
-  ])
-  second = lines([
-    cart,
-    in_may("4", "phone", "09:54:59"),
-    in_may("5", "laptop", "10:20:00", "/checkout/shipping", "ann"),
-  ])
-  third = lines([in_may("6", "tablet", "11:00:00")])
-  last = lines([in_may("7", "laptop", "10:50:00", "/checkout/payment")])
+  cart = view("phone", 65, page: "/cart")
+  first = lines([view("kiosk", 0), View { ..view("phone", 60, "ann"), source: "ads" }, cart])
+  just_late = View { ..view("phone", 54), at: minute(55) - 1s }
+  second = lines([cart, just_late, view("laptop", 80, "ann", "/checkout/shipping")])
+  third = lines([view("tablet", 120)])
+  last = lines([view("laptop", 110, page: "/checkout/payment")])
   with_tool(() => {
     expect_run("", first, accepted: 3, refused: 0, visits: 1, held: 2)
     expect_run("--lanes 1", second, accepted: 1, refused: 2, visits: 0, held: 3)
@@ -641,7 +625,7 @@ test "a visit carries on through several runs, until one finishes it" with scena
     expect_no_run(carry_on, 2, "the state is finished")
     expect_no_run("{carry_on} --finish", 2, "the state is finished")
 
-    expect stored() == "1 | 2 3 5 7 | 6"
+    expect stored() == "kiosk0 | phone60 phone65 laptop80 laptop110 | tablet120"
     ann = stored_visits()[1]
     expect ann.user == "ann" and ann.source == "ads"
     expect ann.checkout.map(reached => reached.step) == [:cart, :shipping, :payment]
@@ -651,9 +635,9 @@ test "a visit carries on through several runs, until one finishes it" with scena
 test "a file that's fed in twice counts a view once, though it was sent again with a new time"
     with scenarios {
   input = lines([
-    in_may("1", "a", "10:00:00"),
-    in_may("1", "a", "10:00:05"),
-    in_may("2", "a", "10:10:03"),
+    view("a", 0, id: "1"),
+    View { ..view("a", 0, id: "1"), at: minute(0) + 5s },
+    View { ..view("a", 10, id: "2"), at: minute(10) + 3s },
   ])
   with_tool(() => {
     write_file("in", input)
@@ -664,22 +648,18 @@ test "a file that's fed in twice counts a view once, though it was sent again wi
 }
 
 test "an id is remembered after its view would be late" with scenarios {
-  input = lines([
-    in_may("1", "a", "10:00:00"),
-    in_may("2", "a", "10:11:00"),
-    in_may("1", "a", "10:12:00"),
-  ])
+  input = lines([view("a", 0, id: "1"), view("a", 11, id: "2"), view("a", 12, id: "1")])
   with_tool(() => expect_refused(input, 3, "a view with this id was already accepted"))
 }
 
 test "an id is remembered for exactly the gap plus the lateness" with scenarios {
   input = lines([
-    in_may("1", "a", "10:00:00"),
-    in_may("2", "b", "10:00:00"),
-    in_may("3", "c", "10:40:00"),
-    in_may("1", "a", "10:35:00"),
-    in_may("4", "c", "10:40:00.000001"),
-    in_may("2", "b", "10:36:00"),
+    view("a", 0, id: "1"),
+    view("b", 0, id: "2"),
+    view("c", 40, id: "3"),
+    view("a", 35, id: "1"),
+    View { ..view("c", 40, id: "4"), at: minute(40) + 1us },
+    view("b", 36, id: "2"),
   ])
   with_tool(() => {
     expect_refused(input, 4, "a view with this id was already accepted")
@@ -689,11 +669,11 @@ test "an id is remembered for exactly the gap plus the lateness" with scenarios 
 
 test "an id is remembered for as long across runs" with scenarios {
   options = "--gap 5m --lateness 1m"
-  first = lines([in_may("1", "a", "10:00:00"), in_may("2", "b", "10:06:00")])
+  first = lines([view("a", 0, id: "1"), view("b", 6, id: "2")])
   second = lines([
-    in_may("1", "a", "10:05:00"),
-    in_may("3", "b", "10:07:00"),
-    in_may("1", "c", "10:06:30"),
+    view("a", 5, id: "1"),
+    view("b", 7, id: "3"),
+    View { ..view("c", 6, id: "1"), at: minute(6) + 30s },
   ])
   with_tool(() => {
     expect_run(options, first, accepted: 2, refused: 0, visits: 0, held: 2)
@@ -831,11 +811,7 @@ test "however the lines are divided, each run stores what's due and holds the re
     var run_start = 0, accepted_before = 0, stored_before = 0
     for line in drawn {
       at = newest + if line.is_back { -5 * line.step } else { 10 * line.step }
-      arrival = View {
-        ..view("d{line.device}", at, line.user.map(n => Name("u{n}"))),
-        id: "{line.id}",
-      }
-
+      arrival = view("d{line.device}", at, line.user.map(n => Name("u{n}")), id: "{line.id}")
       all.push(arrival)
       is_repeat = accepted.any(other => other.id == arrival.id and other.at >= minute(newest - 40))
       if accepted.is_empty() or (at >= newest - 10 and not is_repeat) {
@@ -981,17 +957,17 @@ fn expect_tally(command: Str, input: Str, accepted: Int, refused: Int, visits: I
 
 test "the refused lines of several runs gather in one file, and can be fed in again"
     with scenarios {
-  kept = sent(0, "kiosk", "2024-05-01T09:00:00Z")
-  second = sent(2, "phone", "2024-05-01T10:30:00Z")
-  late = sent(3, "phone", "2024-05-01T10:19:59Z").replace("\n", "\r\n")
-  last = sent(5, "tablet", "2024-05-01T10:40:00Z")
+  kept = lines([view("kiosk", 0)])
+  second = lines([view("phone", 90)])
+  late = lines([View { ..view("phone", 79), at: minute(80) - 1s }]).replace("\n", "\r\n")
+  last = lines([view("tablet", 100)])
   with_tool(() => {
     write_file("bad", kept.trim_end())
-    first_input = sent(1, "phone", "2024-05-01T10:00:00Z") + "{second}{late}\n{second}not json\n"
+    first_input = lines([view("phone", 60)]) + "{second}{late}\n{second}not json\n"
     expect_tally("build --store a {keep_refused}", first_input, accepted: 2, refused: 3, visits: 1)
     expect_tally("build bad --store b", "", accepted: 3, refused: 1, visits: 2)
 
-    next_input = sent(4, "phone", "2024-05-01T11:00:00Z") + last.trim_end()
+    next_input = lines([view("phone", 120)]) + last.trim_end()
     expect_run(keep_refused, next_input, accepted: 1, refused: 1, visits: 0, held: 1)
     expect_tally("build bad --store d", "", accepted: 4, refused: 1, visits: 3)
     expect read_file("bad") == "{kept}{late}{second}not json\n{last}"
@@ -999,7 +975,7 @@ test "the refused lines of several runs gather in one file, and can be fed in ag
 }
 
 test "the file of refused lines is made even if nothing is refused" with scenarios {
-  input = sent(1, "phone", "2024-05-01T10:00:00Z") + "\n" + sent(2, "phone", "2024-05-01T10:30:00Z")
+  input = lines([view("phone", 60)]) + "\n" + lines([view("phone", 90)])
   with_tool(() => {
     expect_tally("build --store a {keep_refused}", input, accepted: 2, refused: 0, visits: 1)
     expect_tally("build bad --store b", "", accepted: 0, refused: 0, visits: 0)
@@ -1249,7 +1225,7 @@ test "runs that share a file of refused lines each add all of theirs, in order" 
 }
 
 test "a last line that's cut off gets one newline, and so does the file's own" with scenarios {
-  input = lines([in_may("1", "a", "10:00:00"), in_may("2", "b", "12:00:00")]) + `{"id":"cut`
+  input = lines([view("a", 0, id: "1"), view("b", 120, id: "2")]) + `{"id":"cut`
   with_tool(() => {
     write_file("bad", "note")
     command = "build --store out --store-delay 1s {keep_refused}"

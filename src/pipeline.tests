@@ -73,10 +73,10 @@ test "a device forgets its user between visits" {
 
 test "visits with the same end and a reused id are in order of their starts" {
   views: List<View> = [
-    View { ..view("a", 0), id: "reused" },
+    view("a", 0, id: "reused"),
     view("a", 25),
     view("c", 51),
-    View { ..view("b", 52), id: "reused" },
+    view("b", 52, id: "reused"),
     view("a", 55),
     view("b", 55),
   ]

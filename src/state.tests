@@ -44,10 +44,7 @@ test "a state is refused if it holds a view twice" {
 }
 
 test "an older state opens though it holds an id twice within the gap" {
-  older = State {
-    ..sample(),
-    held: [view("a", 0), view("a", 11), View { ..view("a", 12), id: "a0" }],
-  }
+  older = State { ..sample(), held: [view("a", 0), view("a", 11), view("a", 12, id: "a0")] }
 
   older.save("held")
   expect load(open("held")).state == older

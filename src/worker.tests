@@ -1,7 +1,7 @@
 import json
 import system { FakeDisk, FakeStdin }
 import ./pipeline { empty_pipeline }
-import ./samples { ids, view }
+import ./samples { ids, lines, view }
 
 with Fs, Disk, FileInfo, FileControl = FakeDisk.new()
 
@@ -62,7 +62,7 @@ fn accepted_with_slow_store(
 // The last of these views finishes more visits than that store has room for.
 fn rush(now: Moment) -> Text {
   earlier = [view("a", 0), view("b", 0), view("c", 0)].map(old => View { ..old, at: now - 5m })
-  (earlier + [View { ..view("d", 0), at: now }]).map(sent => "{json.encode(sent)}\n").join("")
+  lines(earlier + [View { ..view("d", 0), at: now }])
 }
 
 // A live view, which comes after a pause and is dated ahead of that or behind, in steps of 25s.
