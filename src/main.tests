@@ -398,6 +398,40 @@ table Route   | piece_size: Int? {
 
 type LongLayout = List<(LineKind, Length)> where it.size <= 3
 
+// An input, with its good views and what's to be reported and copied of its other lines.
+data LongInput { text: Text = "", views: List<View> = [], reports: Text = "", refused: Text = "" }
+
+fn long_input(layout: LongLayout, has_returns: Bool, has_last_ending: Bool) -> LongInput {
+  var input = LongInput {}
+  for index, (kind, length) in layout {
+    contents = match kind {
+      :view => json.encode(view("a", index))
+      :empty => ""
+      :spaces => "\t"
+      :malformed => "[{index}]"
+    }
+
+    line = if has_returns {
+      padded(contents, length.bytes - 1) + "\r\n"
+    } else {
+      padded(contents, length.bytes) + "\n"
+    }
+
+    input.text.add(line)
+    is_too_long = length is :over | :far_over
+    if is_too_long or kind is :malformed {
+      reason = if is_too_long { too_long } else { "must be an object" }
+      input.reports.add("visits: line {index + 1} refused: {reason}\n")
+      input.refused.add(line)
+    } else if kind is :view {
+      input.views.push(view("a", index))
+    }
+  }
+
+  if not has_last_ending { _ = input.text.pop() }
+  input
+}
+
 fn run_by(route: Route, input: Str, options: Str = "") -> (Int?, Text) {
   piece_size = route.piece_size else {
     write_file("in", input)
@@ -422,34 +456,13 @@ test "whatever a line holds and however it arrives, it's too long just if it's o
   has_last_ending: Bool,
 ) with scenarios {
   set_time_limit(120s)
-  var written = List<Text>(), views = List<View>(), reports = List<Text>()
-  for index, (kind, length) in layout {
-    text = match kind {
-      :view => json.encode(view("a", index))
-      :empty => ""
-      :spaces => "\t"
-      :malformed => "[]"
-    }
-
-    written.push(
-      if has_returns { padded(text, length.bytes - 1) + "\r" } else { padded(text, length.bytes) }
-    )
-    if length is :over | :far_over {
-      reports.push("visits: line {index + 1} refused: {too_long}\n")
-    } else if kind is :malformed {
-      reports.push("visits: line {index + 1} refused: must be an object\n")
-    } else if kind is :view {
-      views.push(view("a", index))
-    }
-  }
-
-  input = written.join("\n") + if has_last_ending { "\n" } else { "" }
+  input = long_input(layout, has_returns, has_last_ending)
   with_tool(() => {
-    (exit_code, log) = run_by(route, input)
-    expect log.cut_text("visits: accepted_views").0 == reports.join("")
-    expect tallied(log, "refused_lines") == reports.size
-    expect exit_code == if reports.is_empty() { 0 } else { 1 }
-    expect read_file("out") == store_for(views)
+    (exit_code, log) = run_by(route, input.text)
+    expect log.cut_text("visits: accepted_views").0 == input.reports
+    expect tallied(log, "refused_lines") == input.reports.count("\n")
+    expect exit_code == if input.reports.is_empty() { 0 } else { 1 }
+    expect read_file("out") == store_for(input.views)
   })
 }
 
@@ -587,14 +600,22 @@ const carry_on = "build --store out --state held"
 
 fn both_files() -> (List<u8>?, List<u8>?) { (read_file_bytes("held"), read_file_bytes("out")) }
 
-// Checks that a run counts, and the numbers in its closing tally.
-fn expect_run(options: Str, input: Str, accepted: Int, refused: Int, visits: Int, held: Int) {
-  result = run_command("{carry_on} {options}", input: input)
+// Checks that a run counts, and reports nothing but its refused lines and this closing tally. Only
+// a run with a state has `held`.
+fn expect_run(
+  command: Str,
+  input: Str,
+  accepted: Int,
+  refused: Int,
+  visits: Int,
+  held: Int? = none,
+) {
+  result = run_command(command, input: input)
   expect result.exit_code == if refused == 0 { 0 } else { 1 }
   expect result.stdout == "" and result.stderr.lines().size == refused + 1
   expect result.stderr.ends_with(
-    "visits: accepted_views={accepted} refused_lines={refused} "
-      + "stored_visits={visits} held_views={held}\n"
+    "visits: accepted_views={accepted} refused_lines={refused} stored_visits={visits}"
+      + if held is some(count) { " held_views={count}\n" } else { "\n" }
   )
 }
 
@@ -615,13 +636,20 @@ test "a visit carries on through several runs, until one finishes it" with scena
   third = lines([view("tablet", 120)])
   last = lines([view("laptop", 110, page: "/checkout/payment")])
   with_tool(() => {
-    expect_run("", first, accepted: 3, refused: 0, visits: 1, held: 2)
-    expect_run("--lanes 1", second, accepted: 1, refused: 2, visits: 0, held: 3)
+    expect_run(carry_on, first, accepted: 3, refused: 0, visits: 1, held: 2)
+    expect_run("{carry_on} --lanes 1", second, accepted: 1, refused: 2, visits: 0, held: 3)
     expect_no_run("{carry_on} --gap 20m", 2, "--gap has to be 30m")
     expect_no_run("build --store other --state held", 3, "can't use the store")
     expect read_file("other") is none
-    expect_run("--gap 1800s --lanes 7", third, accepted: 1, refused: 0, visits: 0, held: 4)
-    expect_run("--finish", last, accepted: 1, refused: 0, visits: 2, held: 0)
+    expect_run(
+      "{carry_on} --gap 1800s --lanes 7",
+      third,
+      accepted: 1,
+      refused: 0,
+      visits: 0,
+      held: 4,
+    )
+    expect_run("{carry_on} --finish", last, accepted: 1, refused: 0, visits: 2, held: 0)
     expect_no_run(carry_on, 2, "the state is finished")
     expect_no_run("{carry_on} --finish", 2, "the state is finished")
 
@@ -641,8 +669,8 @@ test "a file that's fed in twice counts a view once, though it was sent again wi
   ])
   with_tool(() => {
     write_file("in", input)
-    expect_run("in", "", accepted: 2, refused: 1, visits: 0, held: 2)
-    expect_run("in --finish", "", accepted: 0, refused: 3, visits: 1, held: 0)
+    expect_run("{carry_on} in", "", accepted: 2, refused: 1, visits: 0, held: 2)
+    expect_run("{carry_on} in --finish", "", accepted: 0, refused: 3, visits: 1, held: 0)
     expect stored() == "1 2"
   })
 }
@@ -668,7 +696,7 @@ test "an id is remembered for exactly the gap plus the lateness" with scenarios 
 }
 
 test "an id is remembered for as long across runs" with scenarios {
-  options = "--gap 5m --lateness 1m"
+  command = "{carry_on} --gap 5m --lateness 1m"
   first = lines([view("a", 0, id: "1"), view("b", 6, id: "2")])
   second = lines([
     view("a", 5, id: "1"),
@@ -676,8 +704,8 @@ test "an id is remembered for as long across runs" with scenarios {
     View { ..view("c", 6, id: "1"), at: minute(6) + 30s },
   ])
   with_tool(() => {
-    expect_run(options, first, accepted: 2, refused: 0, visits: 0, held: 2)
-    expect_run("{options} --lanes 1", second, accepted: 2, refused: 1, visits: 1, held: 3)
+    expect_run(command, first, accepted: 2, refused: 0, visits: 0, held: 2)
+    expect_run("{command} --lanes 1", second, accepted: 2, refused: 1, visits: 1, held: 3)
   })
 }
 
@@ -736,7 +764,7 @@ fn kill_after(views: [View]) {
 
 test "what a killed run stored is removed, half a line included" with scenarios {
   with_tool(() => {
-    expect_run("", lines(first_hour()), accepted: 3, refused: 0, visits: 1, held: 2)
+    expect_run(carry_on, lines(first_hour()), accepted: 3, refused: 0, visits: 1, held: 2)
     counted = read_file("out") else ""
     kill_after(second_hour())
     expect stored() == "a0 | c50"
@@ -822,7 +850,7 @@ test "however the lines are divided, each run stores what's due and holds the re
       lanes = line.ends_run_with else continue
       due = model.visits(accepted, 30m).filter(visit => visit.end + 30m < minute(newest) - 10m)
       expect_run(
-        "--lanes {lanes}",
+        "{carry_on} --lanes {lanes}",
         lines(all[run_start..]),
         accepted: accepted.size - accepted_before,
         refused: (all.size - run_start) - (accepted.size - accepted_before),
@@ -852,7 +880,14 @@ test "a signal holds the open visits, even with --finish, and the run counts" wi
       == "visits: accepted_views=3 refused_lines=0 stored_visits=1 held_views=2\n"
 
     power_loss()
-    expect_run("--finish", lines(second_hour()), accepted: 2, refused: 0, visits: 2, held: 0)
+    expect_run(
+      "{carry_on} --finish",
+      lines(second_hour()),
+      accepted: 2,
+      refused: 0,
+      visits: 2,
+      held: 0,
+    )
     expect stored() == "a0 | c50 | b45 d70 d95"
   })
 }
@@ -871,20 +906,20 @@ test "a signal after the end of the input doesn't stop --finish" with scenarios 
 
 test "--finish has no effect if the input can't be read" with scenarios {
   with_tool(() => {
-    expect_run("", lines(first_hour()), accepted: 3, refused: 0, visits: 1, held: 2)
+    expect_run(carry_on, lines(first_hour()), accepted: 3, refused: 0, visits: 1, held: 2)
     result = run_command("{carry_on} --finish .")
     expect result.exit_code == 2
       and result.stderr.contains("held_views=2\nvisits: can't read the input")
-    expect_run("", "", accepted: 0, refused: 0, visits: 0, held: 2)
+    expect_run(carry_on, "", accepted: 0, refused: 0, visits: 0, held: 2)
   })
 }
 
 test "held views are kept though the clock has gone back" with scenarios {
   with_tool(() => {
     recent = View { ..view("a", 0), at: Moment.from_ms(checkpoint().at) }
-    expect_run("", lines([recent]), accepted: 1, refused: 0, visits: 0, held: 1)
+    expect_run(carry_on, lines([recent]), accepted: 1, refused: 0, visits: 0, held: 1)
     move_clock(-1h)
-    expect_run("--finish", "", accepted: 0, refused: 0, visits: 1, held: 0)
+    expect_run("{carry_on} --finish", "", accepted: 0, refused: 0, visits: 1, held: 0)
   })
 }
 
@@ -945,16 +980,6 @@ test "of runs that start together, each counts whole or is refused" with scenari
 
 const keep_refused = "--refused bad"
 
-// Checks a run's exit code, and the start of its closing tally.
-fn expect_tally(command: Str, input: Str, accepted: Int, refused: Int, visits: Int) {
-  result = run_command(command, input: input)
-  expect result.exit_code == if refused == 0 { 0 } else { 1 }
-  expect result.stdout == ""
-  expect result.stderr.contains(
-    "accepted_views={accepted} refused_lines={refused} stored_visits={visits}"
-  )
-}
-
 test "the refused lines of several runs gather in one file, and can be fed in again"
     with scenarios {
   kept = lines([view("kiosk", 0)])
@@ -964,12 +989,12 @@ test "the refused lines of several runs gather in one file, and can be fed in ag
   with_tool(() => {
     write_file("bad", kept.trim_end())
     first_input = lines([view("phone", 60)]) + "{second}{late}\n{second}not json\n"
-    expect_tally("build --store a {keep_refused}", first_input, accepted: 2, refused: 3, visits: 1)
-    expect_tally("build bad --store b", "", accepted: 3, refused: 1, visits: 2)
+    expect_run("build --store a {keep_refused}", first_input, accepted: 2, refused: 3, visits: 1)
+    expect_run("build bad --store b", "", accepted: 3, refused: 1, visits: 2)
 
     next_input = lines([view("phone", 120)]) + last.trim_end()
-    expect_run(keep_refused, next_input, accepted: 1, refused: 1, visits: 0, held: 1)
-    expect_tally("build bad --store d", "", accepted: 4, refused: 1, visits: 3)
+    expect_run("{carry_on} {keep_refused}", next_input, accepted: 1, refused: 1, visits: 0, held: 1)
+    expect_run("build bad --store d", "", accepted: 4, refused: 1, visits: 3)
     expect read_file("bad") == "{kept}{late}{second}not json\n{last}"
   })
 }
@@ -977,8 +1002,8 @@ test "the refused lines of several runs gather in one file, and can be fed in ag
 test "the file of refused lines is made even if nothing is refused" with scenarios {
   input = lines([view("phone", 60)]) + "\n" + lines([view("phone", 90)])
   with_tool(() => {
-    expect_tally("build --store a {keep_refused}", input, accepted: 2, refused: 0, visits: 1)
-    expect_tally("build bad --store b", "", accepted: 0, refused: 0, visits: 0)
+    expect_run("build --store a {keep_refused}", input, accepted: 2, refused: 0, visits: 1)
+    expect_run("build bad --store b", "", accepted: 0, refused: 0, visits: 0)
     expect read_file("bad") == ""
   })
 }
@@ -1073,7 +1098,9 @@ test "a run whose copy fails doesn't count, and finishes no visit early" with sc
     expect process.stderr().contains("visits: can't write the refused lines")
     expect process.stderr().contains("this run has to be repeated")
 
-    expect_tally("{carry_on} --refused other", input, accepted: 3, refused: 1, visits: 1)
+    again = run_command("{carry_on} --refused other", input: input)
+    expect again.exit_code == 1 and again.stdout == ""
+    expect again.stderr.ends_with("accepted_views=3 refused_lines=1 stored_visits=1 held_views=2\n")
     expect stored() == "a0" and read_file("other") == "[]\n"
   })
 }
@@ -1110,7 +1137,7 @@ test "the file of refused lines may be the input, unless that's missing" with sc
 
     input = "[]\n" + json.encode(view("a", 0))
     write_file("bad", input)
-    expect_tally(command, "", accepted: 1, refused: 1, visits: 1)
+    expect_run(command, "", accepted: 1, refused: 1, visits: 1)
     expect read_file("bad") == "{input}\n[]\n"
   })
 }
@@ -1161,32 +1188,17 @@ test "--refused copies just the lines that are reported, and changes nothing els
 test "a refused line is copied whole, whatever its length and however it arrives" (
   layout: LongLayout,
   route: Route,
+  has_returns: Bool,
   has_last_ending: Bool,
 ) with scenarios {
   set_time_limit(120s)
-  var input = "", expected = "", views = List<View>()
-  for index, (kind, length) in layout {
-    text = match kind {
-      :view => json.encode(view("a", index))
-      :empty | :spaces => ""
-      :malformed => "[{index}]"
-    }
-
-    line = padded(text, length.bytes - 1) + "\r\n"
-    input.add(line)
-    if length is :over | :far_over or kind is :malformed {
-      expected.add(line)
-    } else if kind is :view {
-      views.push(view("a", index))
-    }
-  }
-
-  if not has_last_ending { _ = input.pop() }
+  input = long_input(layout, has_returns, has_last_ending)
   with_tool(() => {
-    (exit_code, log) = run_by(route, input, keep_refused)
-    expect read_file("bad") == expected and expected.bytes == reported_lines(input, log)
-    expect exit_code == if expected.is_empty() { 0 } else { 1 }
-    expect read_file("out") == store_for(views)
+    (exit_code, log) = run_by(route, input.text, keep_refused)
+    expect read_file("bad") == input.refused
+    expect input.refused.bytes == reported_lines(input.text, log)
+    expect exit_code == if input.refused.is_empty() { 0 } else { 1 }
+    expect read_file("out") == store_for(input.views)
   })
 }
 
@@ -1229,7 +1241,7 @@ test "a last line that's cut off gets one newline, and so does the file's own" w
   with_tool(() => {
     write_file("bad", "note")
     command = "build --store out --store-delay 1s {keep_refused}"
-    expect_tally(command, input, accepted: 2, refused: 1, visits: 2)
+    expect_run(command, input, accepted: 2, refused: 1, visits: 2)
     expect read_file("bad") == "note\n" + `{"id":"cut` + "\n"
   })
 }
@@ -1286,7 +1298,7 @@ test "runs that fail leave a state as it was, for a later one to finish" with sc
     )
 
     expect_no_run("{carry_on} --lateness 5m", 2, "--lateness has to be 10m, as in the first run")
-    expect_run("--finish --lanes 10000", "", accepted: 0, refused: 0, visits: 2, held: 0)
+    expect_run("{carry_on} --finish --lanes 10000", "", accepted: 0, refused: 0, visits: 2, held: 0)
 
     expect stored() == "3 | 1 2 5 4 | 7"
     visits = stored_visits()
