@@ -1,74 +1,24 @@
-// These tests run the real main on a simulated machine.
+// These tests run the real main on a simulated machine, as do those in end_to_end/.
 import json
+import tasks
 import server/scenarios {
   CommandResult, becomes_true, checkpoint, consistently, main_host, move_clock, power_loss,
   read_file, read_file_bytes, run_command, set_disk_fault, start_command, wait, write_file,
 }
-import tasks
 import ./model
 import ./samples { lines, minute, view }
 import ./views { Name, View }
 import ./visit { Visit }
 
-fn with_tool(scene: fn()) { scenarios.run(main, autostart: false, scene) }
+pub fn with_tool(scene: fn()) { scenarios.run(main, autostart: false, scene) }
 
-fn stored_visits() -> List<Visit> {
+pub fn stored_visits() -> List<Visit> {
   (read_file("out") else "").lines()
     .map(line => json.try_decode<Visit>(line) else panic("not a visit"))
 }
 
-fn stored() -> Text {
+pub fn stored() -> Text {
   stored_visits().map(visit => visit.views.join(" ")).join(" | ")
-}
-
-test "a visit is stored as a line of JSON" with scenarios {
-  with_tool(() => {
-    write_file("in", lines([
-      view("b", 2, "ann", "/cart"),
-      View { ..view("a", 1, "ann"), source: "ads" },
-    ]))
-    expect run_command("build in --store out")
-      == CommandResult { stderr: "visits: accepted_views=2 refused_lines=0 stored_visits=1\n" }
-    expect read_file("out")
-      == `{"id":"a1","user":"ann","devices":["a","b"],"source":"ads",`
-        + `"start":"1970-01-01T00:01:00.000Z","end":"1970-01-01T00:02:00.000Z","length_ms":60000,`
-        + `"checkout":[{"step":"cart","at":"1970-01-01T00:02:00.000Z"}],"views":["a1","b2"]}`
-        + "\n"
-  })
-}
-
-test "each refused line is reported, and the rest carry on" with scenarios {
-  with_tool(() => {
-    input = lines([view("a", 20), view("a", 20), view("a", 9), view("a", 90_000_000)])
-      + "\r\n\{}\n"
-      + json.encode(view("a", 10))
-    result = run_command("build --store out", input: input)
-    expect result.exit_code == 1
-    expect result.stderr.lines() == [
-      "visits: line 2 refused: a view with this id was already accepted",
-      "visits: line 3 refused: the view is later than the allowed lateness",
-      "visits: line 4 refused: the view is dated in the future",
-      `visits: line 6 refused: "id": is needed`,
-      "visits: accepted_views=2 refused_lines=4 stored_visits=1",
-    ]
-    expect stored() == "a10 a20"
-  })
-}
-
-test "two users whose names end in half a character don't become one person" with scenarios {
-  with_tool(() => {
-    input = `{"id":"1","device":"a","at":"1970-01-01T00:00:00Z","page":"/","user":"x\ud83d"}`
-      + "\n"
-      + `{"id":"2","device":"b","at":"1970-01-01T00:00:00Z","page":"/","user":"x\ud83e"}`
-    result = run_command("build --store out", input: input)
-    expect stored() == ""
-    expect result.exit_code == 1
-    expect result.stderr.lines() == [
-      `visits: line 1 refused: "user": has half of a surrogate pair`,
-      `visits: line 2 refused: "user": has half of a surrogate pair`,
-      "visits: accepted_views=0 refused_lines=2 stored_visits=0",
-    ]
-  })
 }
 
 // The view's line, with this JSON as its `received`.
@@ -95,7 +45,7 @@ test "in a replay, a view dated a month after it was received costs only itself"
 }
 
 // Runs the input, and checks that just this line is refused, and for this reason.
-fn expect_refused(input: Str, line_number: Int, reason: Str) {
+pub fn expect_refused(input: Str, line_number: Int, reason: Str) {
   result = run_command("build --store out", input: input)
   expect result.exit_code == 1
   expect result.stderr.cut_text("visits: accepted_views").0
@@ -173,29 +123,6 @@ test "a past time is believed if its line doesn't say when it was received" with
   })
 }
 
-test "the gap and the lateness are options" with scenarios {
-  with_tool(() => {
-    input = lines([view("a", 0), view("a", 10), view("a", 30), view("a", 5)])
-    expect run_command("build --store out --gap 5m --lateness 25m", input: input).exit_code == 0
-    expect stored() == "a0 a5 a10 | a30"
-  })
-}
-
-test "a visit is stored while the input is still open, once no view can change it" with scenarios {
-  with_tool(() => {
-    process = start_command("build --store out")
-    process.type_text(lines([view("a", 0), view("b", 40)]))
-    expect consistently(1m, () => stored() == "")
-
-    process.type_text(lines([view("b", 41)]))
-    expect becomes_true(1s, () => stored() == "a0")
-
-    process.close_input()
-    expect process.wait_for_exit(1s) == 0
-    expect stored() == "a0 | b40 b41"
-  })
-}
-
 test "views are taken in while the store is busy" with scenarios {
   with_tool(() => {
     process = start_command("build --store out --store-delay 1m")
@@ -225,9 +152,9 @@ test "a store that fails for good stops the run, though the input is open" with 
 }
 
 // Each view is a visit of its own, and there are more than the store and its queue can hold.
-const flood_size = 10_000
+pub const flood_size = 10_000
 
-fn flood() -> Text {
+pub fn flood() -> Text {
   lines(List.filled_by(flood_size, number => view("a", 60 * number)))
 }
 
@@ -283,196 +210,18 @@ test "a store that fails while its queue is full stops the run" with scenarios {
   })
 }
 
-test "a line may arrive in pieces" with scenarios {
-  input = lines([view("a", 0), view("a", 1), view("b", 2)])
-  piece_size = each(1, 50, 100)
-  with_tool(() => {
-    process = start_command("build --store out")
-    for piece in input.bytes.chunks(piece_size) {
-      process.type_text(piece.utf8_lossy())
-      wait(1ms)
-    }
-
-    process.close_input()
-    expect process.wait_for_exit(1s) == 0
-    expect stored() == "a0 a1 | b2"
-  })
-}
-
-const too_long = "the line is too long (over 1,048,576 bytes)"
-
-// The text, followed by enough spaces to make this many bytes.
-fn padded(text: Str, size: Int) -> Text { text + " ".repeat(size - text.size) }
-
-test "a line of 1,048,576 bytes is read, and a longer one costs only itself" with scenarios {
-  set_time_limit(120s)
-  input = lines([view("a", 1)])
-    + "{padded(json.encode(view("a", 2)), 1_048_576)}\n"
-    + "{padded(json.encode(view("a", 3)), 1_048_577)}\n"
-    + lines([view("a", 4)])
-  with_tool(() => {
-    expect_refused(input, 3, too_long)
-    expect stored() == "a1 a2 a4"
-  })
-}
-
-test "a line that never ends is reported once, and a signal still stores the rest" with scenarios {
-  report = "visits: line 2 refused: {too_long}\n"
-  with_tool(() => {
-    process = start_command("build --store out")
-    process.type_text(lines([view("a", 1)]) + padded("", 1_048_577))
-    expect becomes_true(1s, () => process.stderr() == report)
-
-    process.type_text(padded("", 3_000_000))
-    wait(1s)
-    process.signal(:term)
-    expect process.wait_for_exit(1m) == 143
-    expect process.stderr() == report + "visits: accepted_views=1 refused_lines=1 stored_visits=1\n"
-    expect stored() == "a1"
-  })
-}
-
 // Some Windows tools begin a file with this, even an empty one.
-const byte_order_mark = "\u{feff}"
+pub const byte_order_mark = "\u{feff}"
 
-test "a blank line is skipped after a byte-order mark" with scenarios {
-  input = byte_order_mark + each("", "\r\n")
-  with_tool(() => {
-    expect run_command("build --store out", input: input)
-      == CommandResult { stderr: "visits: accepted_views=0 refused_lines=0 stored_visits=0\n" }
-  })
-}
-
-type LineKind = view | empty | spaces | malformed
-type Layout = List<LineKind> where it.size <= 6
-
-test "however a file is laid out, just its views are stored and just its bad lines reported" (
-  kinds: Layout,
-  has_mark: Bool,
-  has_returns: Bool,
-  has_last_ending: Bool,
-) with scenarios {
-  var written = List<Text>(), views = List<View>(), reports = List<Text>()
-  for index, kind in kinds {
-    match kind {
-      :view => {
-        views.push(view("a", index))
-        written.push(json.encode(view("a", index)))
-      }
-      :empty => written.push("")
-      :spaces => written.push(" \t")
-      :malformed => {
-        reports.push("visits: line {index + 1} refused: must be an object\n")
-        written.push("[]")
-      }
-    }
-  }
-
-  ending = if has_returns { "\r\n" } else { "\n" }
-  var input = written.join(ending)
-  if has_mark { input.insert(0, byte_order_mark) }
-  if has_last_ending { input.add(ending) }
-  with_tool(() => {
-    result = run_command("build --store out", input: input)
-    expect result.stderr.cut_text("visits: accepted_views").0 == reports.join("")
-    expect result.exit_code == if reports.is_empty() { 0 } else { 1 }
-    expect read_file("out") == store_for(views)
-  })
-}
-
-table Length | bytes: Int {
-  short      | 100
-  under      | 1_048_575
-  exact      | 1_048_576
-  over       | 1_048_577
-  far_over   | 2_200_000
-}
-
-// How the input reaches the worker: in a file, or through a pipe in pieces of this size.
-table Route   | piece_size: Int? {
-  file        | none
-  small_steps | 50_021
-  to_limit    | 1_048_576
-  past_limit  | 1_048_577
-}
-
-type LongLayout = List<(LineKind, Length)> where it.size <= 3
-
-// An input, with its good views and what's to be reported and copied of its other lines.
-data LongInput { text: Text = "", views: List<View> = [], reports: Text = "", refused: Text = "" }
-
-fn long_input(layout: LongLayout, has_returns: Bool, has_last_ending: Bool) -> LongInput {
-  var input = LongInput {}
-  for index, (kind, length) in layout {
-    contents = match kind {
-      :view => json.encode(view("a", index))
-      :empty => ""
-      :spaces => "\t"
-      :malformed => "[{index}]"
-    }
-
-    line = if has_returns {
-      padded(contents, length.bytes - 1) + "\r\n"
-    } else {
-      padded(contents, length.bytes) + "\n"
-    }
-
-    input.text.add(line)
-    is_too_long = length is :over | :far_over
-    if is_too_long or kind is :malformed {
-      reason = if is_too_long { too_long } else { "must be an object" }
-      input.reports.add("visits: line {index + 1} refused: {reason}\n")
-      input.refused.add(line)
-    } else if kind is :view {
-      input.views.push(view("a", index))
-    }
-  }
-
-  if not has_last_ending { _ = input.text.pop() }
-  input
-}
-
-fn run_by(route: Route, input: Str, options: Str = "") -> (Int?, Text) {
-  piece_size = route.piece_size else {
-    write_file("in", input)
-    result = run_command("build in --store out {options}")
-    return (result.exit_code, result.stderr)
-  }
-
-  process = start_command("build --store out {options}")
-  for piece in input.bytes.chunks(piece_size) {
-    process.type_text(piece.utf8_lossy())
-    wait(1ms)
-  }
-
-  process.close_input()
-  (process.wait_for_exit(1m), process.stderr())
-}
-
-test "whatever a line holds and however it arrives, it's too long just if it's over the limit" (
-  layout: LongLayout,
-  route: Route,
-  has_returns: Bool,
-  has_last_ending: Bool,
-) with scenarios {
-  set_time_limit(120s)
-  input = long_input(layout, has_returns, has_last_ending)
-  with_tool(() => {
-    (exit_code, log) = run_by(route, input.text)
-    expect log.cut_text("visits: accepted_views").0 == input.reports
-    expect tallied(log, "refused_lines") == input.reports.count("\n")
-    expect exit_code == if input.reports.is_empty() { 0 } else { 1 }
-    expect read_file("out") == store_for(input.views)
-  })
-}
+pub type LineKind = view | empty | spaces | malformed
 
 // A count from the run's last report, or 0 if it didn't get that far.
-fn tallied(log: Str, name: Str) -> Int {
+pub fn tallied(log: Str, name: Str) -> Int {
   rest = log.cut_text("{name}=").1 else return 0
   rest.words().first()?.to_int() else panic("a count follows its name")
 }
 
-fn store_for(views: [View]) -> Text {
+pub fn store_for(views: [View]) -> Text {
   model.visits(views, 30m).map(visit => "{json.encode(visit)}\n").join("")
 }
 
@@ -583,16 +332,6 @@ test "a signal doesn't hide that the store failed" with scenarios {
     set_disk_fault(:full)
     process.signal(:int)
     expect process.wait_for_exit(1m) == 3
-  })
-}
-
-test "made-up views give the model's visits, with any number of lanes" with scenarios {
-  lanes = each(1, 7)
-  with_tool(() => {
-    input = run_command("generate --shoppers 60").stdout
-    expect run_command("build --store out --lanes {lanes}", input: input).exit_code == 0
-    expect stored_visits() == model.visits(input.lines().map(line => json.decode<View>(line)), 30m)
-    expect stored_visits().any(visit => visit.devices.size > 1)
   })
 }
 
@@ -749,7 +488,7 @@ test "the state can't be the store or the input, whether or not it exists" with 
   })
 }
 
-fn first_hour() -> List<View> { [view("a", 0), view("b", 45, "ann"), view("c", 50)] }
+pub fn first_hour() -> List<View> { [view("a", 0), view("b", 45, "ann"), view("c", 50)] }
 
 fn second_hour() -> List<View> { [view("d", 70, "ann"), view("d", 95)] }
 
@@ -828,7 +567,9 @@ test "whatever breaks a run, running it again gives the store of one whole run" 
 
 // A line of the input, which may end its run. Ids, devices and times are few, so that they clash.
 data DrawnLine { id: Few, device: Few, user: Few?, step: Few, is_back: Bool, ends_run_with: Few? }
+
 type Few = Int where 1 <= it <= 4
+
 type DrawnLines = List<DrawnLine> where it.size <= 12
 
 test "however the lines are divided, each run stores what's due and holds the rest" (
@@ -978,7 +719,7 @@ test "of runs that start together, each counts whole or is refused" with scenari
   })
 }
 
-const keep_refused = "--refused bad"
+pub const keep_refused = "--refused bad"
 
 test "the refused lines of several runs gather in one file, and can be fed in again"
     with scenarios {
@@ -1025,48 +766,6 @@ test "a refused line is copied while the input is open and the store is busy" wi
 
     process.signal(:term)
     expect process.wait_for_exit(5m) == 143 and read_file("bad") == "{byte_order_mark}[]\r\n"
-  })
-}
-
-test "a line that's too long is copied as it arrives, and a signal ends it" with scenarios {
-  start = padded("a", 1_048_577)
-  with_tool(() => {
-    process = start_command("build --store out {keep_refused}")
-    process.type_text(start)
-    expect becomes_true(1s, () => read_file("bad") == start)
-
-    process.type_text("more")
-    expect becomes_true(1s, () => read_file("bad") == "{start}more")
-
-    process.signal(:term)
-    expect process.wait_for_exit(1m) == 143 and read_file("bad") == "{start}more\n"
-  })
-}
-
-test "visits are stored while a line that's too long is still being copied" with scenarios {
-  with_tool(() => {
-    process = start_command("build --store out {keep_refused}")
-    process.type_text(lines(first_hour()) + padded("a", 1_048_577))
-    expect becomes_true(1s, () => stored() == "a0" and read_file("bad")?.size == 1_048_577)
-
-    process.close_input()
-    expect process.wait_for_exit(1m) == 1
-  })
-}
-
-test "a signal during a long line loses no visit that's waiting for a slow store" with scenarios {
-  set_time_limit(120s)
-  start = padded("a", 1_048_577)
-
-  // The builder comes to the long line after the store's first write, which takes a minute.
-  signal_after = each(1s, 90s)
-  with_tool(() => {
-    process = start_command("build --store out --store-delay 1m {keep_refused}")
-    process.type_text(flood() + start)
-    wait(signal_after)
-    process.signal(:term)
-    expect process.wait_for_exit(10m) == 143 and read_file("bad") == "{start}\n"
-    expect stored_visits().size == flood_size
   })
 }
 
@@ -1143,7 +842,7 @@ test "the file of refused lines may be the input, unless that's missing" with sc
 }
 
 // The lines of the input that the log reports as refused, each with one newline.
-fn reported_lines(input: [u8], log: Str) -> List<u8> {
+pub fn reported_lines(input: [u8], log: Str) -> List<u8> {
   var reported = List<u8>()
   for index, line in input.split('\n').list() {
     if log.contains("line {index + 1} refused") { reported.append(concat([line, "\n"])) }
@@ -1153,6 +852,7 @@ fn reported_lines(input: [u8], log: Str) -> List<u8> {
 }
 
 data ShortLine { kind: LineKind, minutes: Few, has_mark: Bool, has_return: Bool }
+
 type ShortLines = List<ShortLine> where it.size <= 8
 
 test "--refused copies just the lines that are reported, and changes nothing else" (
@@ -1182,23 +882,6 @@ test "--refused copies just the lines that are reported, and changes nothing els
     expect run_command("{command} in {keep_refused}") == plain
     expect both_files() == (read_file_bytes("plain_held"), read_file_bytes("plain"))
     expect read_file_bytes("bad") == reported_lines(input, plain.stderr)
-  })
-}
-
-test "a refused line is copied whole, whatever its length and however it arrives" (
-  layout: LongLayout,
-  route: Route,
-  has_returns: Bool,
-  has_last_ending: Bool,
-) with scenarios {
-  set_time_limit(120s)
-  input = long_input(layout, has_returns, has_last_ending)
-  with_tool(() => {
-    (exit_code, log) = run_by(route, input.text, keep_refused)
-    expect read_file("bad") == input.refused
-    expect input.refused.bytes == reported_lines(input.text, log)
-    expect exit_code == if input.refused.is_empty() { 0 } else { 1 }
-    expect read_file("out") == store_for(input.views)
   })
 }
 
@@ -1243,28 +926,6 @@ test "a last line that's cut off gets one newline, and so does the file's own" w
     command = "build --store out --store-delay 1s {keep_refused}"
     expect_run(command, input, accepted: 2, refused: 1, visits: 2)
     expect read_file("bad") == "note\n" + `{"id":"cut` + "\n"
-  })
-}
-
-test "a seed gives the same made-up views every time" with scenarios {
-  expected: List<Text> = [
-    `{"id":"v1-0","device":"phone-1","at":"2024-01-01T00:00:01.744Z","page":"/","user":"user-1","source":"ads"}`,
-    `{"id":"v0-0","device":"phone-0","at":"2024-01-01T00:00:01.401Z","page":"/"}`,
-    `{"id":"v0-1","device":"phone-0","at":"2024-01-01T00:02:13.136Z","page":"/products/419"}`,
-    `{"id":"v0-2","device":"phone-0","at":"2024-01-01T00:03:54.094Z","page":"/cart"}`,
-    `{"id":"v1-1","device":"phone-1","at":"2024-01-01T00:33:30.817Z","page":"/products/333","user":"user-1"}`,
-    `{"id":"v1-3","device":"phone-1","at":"2024-01-01T00:37:13.700Z","page":"/products/20","user":"user-1"}`,
-    `{"id":"v1-2","device":"phone-1","at":"2024-01-01T00:35:23.072Z","page":"/products/374","user":"user-1"}`,
-    `{"id":"v1-4","device":"phone-1","at":"2024-01-01T00:39:38.033Z","page":"/products/87","user":"user-1"}`,
-    `{"id":"v1-5","device":"phone-1","at":"2024-01-01T00:42:25.605Z","page":"/products/43","user":"user-1"}`,
-    `{"id":"v1-7","device":"phone-1","at":"2024-01-01T00:45:37.248Z","page":"/cart","user":"user-1"}`,
-    `{"id":"v1-6","device":"phone-1","at":"2024-01-01T00:45:14.128Z","page":"/products/411","user":"user-1"}`,
-    `{"id":"v1-9","device":"phone-1","at":"2024-01-01T00:48:09.242Z","page":"/checkout/complete","user":"user-1"}`,
-    `{"id":"v1-8","device":"phone-1","at":"2024-01-01T00:47:14.938Z","page":"/checkout/shipping","user":"user-1"}`,
-  ]
-  with_tool(() => {
-    expect run_command("generate --shoppers 2 --seed 7")
-      == CommandResult { stdout: expected.join("\n") + "\n" }
   })
 }
 
