@@ -2,8 +2,8 @@
 import json
 import tasks
 import server/scenarios {
-  CommandResult, becomes_true, checkpoint, consistently, main_host, move_clock, power_loss,
-  read_file, read_file_bytes, run_command, set_disk_fault, start_command, wait, write_file,
+  CommandResult, becomes_true, main_host, power_loss, read_file, read_file_bytes, run_command,
+  set_disk_fault, start_command, wait, write_file,
 }
 import ./model
 import ./samples { lines, minute, view }
@@ -21,29 +21,6 @@ pub fn stored() -> Text {
   stored_visits().map(visit => visit.views.join(" ")).join(" | ")
 }
 
-// The view's line, with this JSON as its `received`.
-fn with_received(sent: View, received: Str) -> Text {
-  json.encode(sent).trim_suffix("}") + `,"received":` + received + "}\n"
-}
-
-test "in a replay, a view dated a month after it was received costs only itself" with scenarios {
-  input = with_received(view("a", 0), `"1970-01-01T00:00:01Z"`)
-    + with_received(view("b", 31 * 24 * 60 + 1), `"1970-01-01T00:01:00Z"`)
-    + with_received(view("a", 2, page: "/cart"), `"1970-01-01T00:02:01Z"`)
-    + with_received(view("a", 3, page: "/checkout/shipping"), `"1970-01-01T00:03:01Z"`)
-  with_tool(() => {
-    write_file("in", input)
-    expect run_command("build in --store out") == CommandResult {
-      exit_code: 1,
-      stderr: "visits: line 2 refused: the view is dated in the future\n"
-        + "visits: accepted_views=3 refused_lines=1 stored_visits=1\n",
-    }
-
-    expect stored() == "a0 a2 a3"
-    expect stored_visits()[0].checkout.map(reached => reached.step) == [:cart, :shipping]
-  })
-}
-
 // Runs the input, and checks that just this line is refused, and for this reason.
 pub fn expect_refused(input: Str, line_number: Int, reason: Str) {
   result = run_command("build --store out", input: input)
@@ -52,162 +29,11 @@ pub fn expect_refused(input: Str, line_number: Int, reason: Str) {
     == "visits: line {line_number} refused: {reason}\n"
 }
 
-const future = "the view is dated in the future"
-
-test "a fast clock on the first line makes no other view late" with scenarios {
-  input = with_received(view("b", 60), `"1970-01-01T00:00:00Z"`)
-    + with_received(View { ..view("a", 0), at: minute(0) + 5s }, `"1970-01-01T00:00:06Z"`)
-  with_tool(() => {
-    expect_refused(input, 1, future)
-    expect stored() == "a0"
-  })
-}
-
-test "a view may be exactly a minute ahead of when it was received, in any zone" with scenarios {
-  input = with_received(view("a", 1), `"1970-01-01T02:00:00+02:00"`)
-    + with_received(View { ..view("b", 1), at: minute(1) + 1us }, `"1970-01-01T00:00:00Z"`)
-  with_tool(() => {
-    expect_refused(input, 2, future)
-    expect stored() == "a1"
-  })
-}
-
-test "a view from a fast clock doesn't use up its id" with scenarios {
-  input = with_received(view("a", 15, id: "1"), `"1970-01-01T00:10:00Z"`)
-    + with_received(view("a", 10, id: "1"), `"1970-01-01T00:10:02Z"`)
-    + with_received(view("a", 2, id: "2"), `"1970-01-01T00:10:03Z"`)
-  with_tool(() => {
-    expect_refused(input, 1, future)
-    expect stored() == "2 1"
-  })
-}
-
-test "`received` may be hours after the view, null or missing, and orders nothing" with scenarios {
-  input = with_received(view("a", 10), `"1970-01-01T05:10:00Z"`)
-    + with_received(view("a", 5), "null")
-    + lines([view("a", 11)])
-  with_tool(() => {
-    expect run_command("build --store out", input: input).exit_code == 0
-    expect stored() == "a5 a10 a11"
-  })
-}
-
-test "a `received` that isn't a time makes its line malformed" with scenarios {
-  received = each(`"yesterday"`, `""`, `"2024-05-01"`, "1714557600", "false", "[]", "\{}")
-  input = with_received(view("a", 0), received) + lines([view("a", 1)])
-  with_tool(() => {
-    result = run_command("build --store out", input: input)
-    expect result.exit_code == 1
-    expect result.stderr.starts_with(`visits: line 1 refused: "received": must be a date and time`)
-    expect stored() == "a1"
-  })
-}
-
-test "a view ahead of the worker's clock is refused whenever it was received" with scenarios {
-  distant = minute(120_000_000)
-  input = with_received(View { ..view("a", 0), at: distant }, json.encode(distant + 1s))
-    + lines([view("a", 1), view("a", 2)])
-  with_tool(() => {
-    expect_refused(input, 1, future)
-    expect stored() == "a1 a2"
-  })
-}
-
-test "a past time is believed if its line doesn't say when it was received" with scenarios {
-  input = with_received(view("a", 0), `"1970-01-01T00:00:00Z"`)
-    + lines([view("b", 60)])
-    + with_received(view("a", 2), `"1970-01-01T00:02:00Z"`)
-  with_tool(() => {
-    expect_refused(input, 3, "the view is later than the allowed lateness")
-    expect stored() == "a0 | b60"
-  })
-}
-
-test "views are taken in while the store is busy" with scenarios {
-  with_tool(() => {
-    process = start_command("build --store out --store-delay 1m")
-    process.type_text(lines([view("a", 0), view("b", 50)]))
-    wait(1s)
-    process.type_text(lines([view("c", 100), view("c", 0)]))
-    expect becomes_true(1s, () => process.stderr().contains("line 4 refused"))
-    expect stored() == ""
-
-    process.close_input()
-    expect process.wait_for_exit(5m) == 1
-    expect stored() == "a0 | b50 | c100"
-  })
-}
-
-test "a store that fails for good stops the run, though the input is open" with scenarios {
-  with_tool(() => {
-    process = start_command("build --store out")
-    process.type_text(lines([view("a", 0), view("b", 50)]))
-    wait(1s)
-    set_disk_fault(:full)
-    process.type_text(lines([view("c", 100)]))
-    expect process.wait_for_exit(1m) == 3
-    expect process.stderr().contains("the store failed")
-    expect stored() == "a0"
-  })
-}
-
 // Each view is a visit of its own, and there are more than the store and its queue can hold.
 pub const flood_size = 10_000
 
 pub fn flood() -> Text {
   lines(List.filled_by(flood_size, number => view("a", 60 * number)))
-}
-
-test "a slow store holds the builder back, and loses nothing" with scenarios {
-  set_time_limit(120s)
-  with_tool(() => {
-    process = start_command("build --store out --store-delay 1m")
-    process.type_text(flood())
-    wait(1s)
-    process.type_text("not a view\n")
-    expect consistently(50s, () => process.stderr() == "")
-
-    process.close_input()
-    expect process.wait_for_exit(10m) == 1
-    expect process.stderr().contains("line {flood_size + 1} refused")
-    expect stored() == List.filled_by(flood_size, number => "a{60 * number}").join(" | ")
-  })
-}
-
-test "a slow store doesn't let a fast clock in, to make punctual views late" with scenarios {
-  set_time_limit(120s)
-  delay = each("0s", "10s")
-  with_tool(() => {
-    now = Moment.from_ms(checkpoint().at)
-    process = start_command("build --store out --lateness 1m --store-delay {delay}")
-    process.type_text(lines(List.filled_by(14_000, n => View {
-      ..view("old{n}-", 0),
-      at: now - 35m,
-    })))
-
-    process.type_text(lines([View { ..view("first", 0), at: now }]))
-    wait(1s)
-    process.type_text(lines([View { ..view("fast", 0), at: now + 1s + 75s }]))
-    process.type_text(lines(List.filled_by(10, n => View { ..view("good", n), at: now + 1s })))
-    process.close_input()
-    expect process.wait_for_exit(5m) == 1
-    expect process.stderr().lines() == [
-      "visits: line 14002 refused: {future}",
-      "visits: accepted_views=14011 refused_lines=1 stored_visits=14002",
-    ]
-  })
-}
-
-test "a store that fails while its queue is full stops the run" with scenarios {
-  set_time_limit(120s)
-  with_tool(() => {
-    process = start_command("build --store out --store-delay 1s")
-    wait(1s)
-    set_disk_fault(:full)
-    process.type_text(flood())
-    expect process.wait_for_exit(1m) == 3
-    expect process.stderr().contains("stored_visits=0") and stored() == ""
-  })
 }
 
 // Some Windows tools begin a file with this, even an empty one.
@@ -223,49 +49,6 @@ pub fn tallied(log: Str, name: Str) -> Int {
 
 pub fn store_for(views: [View]) -> Text {
   model.visits(views, 30m).map(visit => "{json.encode(visit)}\n").join("")
-}
-
-test "whatever fails, the store has only visits of the views that were read, in order"
-    with scenarios {
-  views = [view("a", 0, "ann"), view("b", 9, "ann"), view("c", 90), view("c", 200)]
-  with_tool(() => {
-    (exit_code, log) = simulate(() => {
-      process = start_command("build --store out")
-      for arrival in views {
-        process.type_text(lines([arrival]))
-        wait(1s)
-      }
-
-      process.close_input()
-      (process.wait_for_exit(5m), process.stderr())
-    })
-
-    // A power cut can leave zeros after what was last synced, if the run died or a sync failed.
-    contents = read_file("out") else ""
-    intact = contents.cut('\0').0
-    expected = store_for(views[..tallied(log, "accepted_views")])
-    match exit_code {
-      0 => expect contents == store_for(views)
-      2 | 143 => expect contents == expected
-      3 => expect expected.starts_with(intact)
-        and intact.count("\n") >= tallied(log, "stored_visits")
-      else => {
-        // A crash leaves no tally, and the input may have failed before it.
-        expect exit_code == 137
-        expect List
-          .filled_by(views.size + 1, count => store_for(views[..count]))
-          .any(whole => whole.starts_with(intact))
-      }
-    }
-  })
-}
-
-test "whatever fails, a run that succeeds has stored every view once" with scenarios {
-  with_tool(() => {
-    write_file("in", lines([view("a", 0, "ann"), view("b", 9, "ann"), view("c", 90)]))
-    result = simulate(() => run_command("build in --store out"))
-    if result.exit_code == 0 { expect stored() == "a0 b9 | c90" }
-  })
 }
 
 test "an empty input, a wrong option, a missing input and a store that isn't new" with scenarios {
@@ -335,13 +118,13 @@ test "a signal doesn't hide that the store failed" with scenarios {
   })
 }
 
-const carry_on = "build --store out --state held"
+pub const carry_on = "build --store out --state held"
 
 fn both_files() -> (List<u8>?, List<u8>?) { (read_file_bytes("held"), read_file_bytes("out")) }
 
 // Checks that a run counts, and reports nothing but its refused lines and this closing tally. Only
 // a run with a state has `held`.
-fn expect_run(
+pub fn expect_run(
   command: Str,
   input: Str,
   accepted: Int,
@@ -396,55 +179,6 @@ test "a visit carries on through several runs, until one finishes it" with scena
     ann = stored_visits()[1]
     expect ann.user == "ann" and ann.source == "ads"
     expect ann.checkout.map(reached => reached.step) == [:cart, :shipping, :payment]
-  })
-}
-
-test "a file that's fed in twice counts a view once, though it was sent again with a new time"
-    with scenarios {
-  input = lines([
-    view("a", 0, id: "1"),
-    View { ..view("a", 0, id: "1"), at: minute(0) + 5s },
-    View { ..view("a", 10, id: "2"), at: minute(10) + 3s },
-  ])
-  with_tool(() => {
-    write_file("in", input)
-    expect_run("{carry_on} in", "", accepted: 2, refused: 1, visits: 0, held: 2)
-    expect_run("{carry_on} in --finish", "", accepted: 0, refused: 3, visits: 1, held: 0)
-    expect stored() == "1 2"
-  })
-}
-
-test "an id is remembered after its view would be late" with scenarios {
-  input = lines([view("a", 0, id: "1"), view("a", 11, id: "2"), view("a", 12, id: "1")])
-  with_tool(() => expect_refused(input, 3, "a view with this id was already accepted"))
-}
-
-test "an id is remembered for exactly the gap plus the lateness" with scenarios {
-  input = lines([
-    view("a", 0, id: "1"),
-    view("b", 0, id: "2"),
-    view("c", 40, id: "3"),
-    view("a", 35, id: "1"),
-    View { ..view("c", 40, id: "4"), at: minute(40) + 1us },
-    view("b", 36, id: "2"),
-  ])
-  with_tool(() => {
-    expect_refused(input, 4, "a view with this id was already accepted")
-    expect stored() == "1 | 2 | 2 | 3 4"
-  })
-}
-
-test "an id is remembered for as long across runs" with scenarios {
-  command = "{carry_on} --gap 5m --lateness 1m"
-  first = lines([view("a", 0, id: "1"), view("b", 6, id: "2")])
-  second = lines([
-    view("a", 5, id: "1"),
-    view("b", 7, id: "3"),
-    View { ..view("c", 6, id: "1"), at: minute(6) + 30s },
-  ])
-  with_tool(() => {
-    expect_run(command, first, accepted: 2, refused: 0, visits: 0, held: 2)
-    expect_run("{command} --lanes 1", second, accepted: 2, refused: 1, visits: 1, held: 3)
   })
 }
 
@@ -652,15 +386,6 @@ test "--finish has no effect if the input can't be read" with scenarios {
     expect result.exit_code == 2
       and result.stderr.contains("held_views=2\nvisits: can't read the input")
     expect_run(carry_on, "", accepted: 0, refused: 0, visits: 0, held: 2)
-  })
-}
-
-test "held views are kept though the clock has gone back" with scenarios {
-  with_tool(() => {
-    recent = View { ..view("a", 0), at: Moment.from_ms(checkpoint().at) }
-    expect_run(carry_on, lines([recent]), accepted: 1, refused: 0, visits: 0, held: 1)
-    move_clock(-1h)
-    expect_run("{carry_on} --finish", "", accepted: 0, refused: 0, visits: 1, held: 0)
   })
 }
 
