@@ -51,73 +51,6 @@ pub fn store_for(views: [View]) -> Text {
   model.visits(views, 30m).map(visit => "{json.encode(visit)}\n").join("")
 }
 
-test "an empty input, a wrong option, a missing input and a store that isn't new" with scenarios {
-  with_tool(() => {
-    expect run_command("build --store out").exit_code == 0 and read_file("out") == ""
-    expect run_command("build --store out --lanes 0").exit_code == 2
-    expect run_command("build --store out --gap=-1s").exit_code == 2
-    expect run_command("build missing --store out").exit_code == 2
-
-    write_file("in", "\n")
-    expect run_command("build in --store in").exit_code == 3 and read_file("in") == "\n"
-  })
-}
-
-test "a missing input is reported even if it's named as the store, and no store is made"
-    with scenarios {
-  store = each("missing", "./missing", "out")
-  with_tool(() => {
-    result = run_command("build missing --store {store}")
-    expect result.exit_code == 2 and result.stderr.contains("can't read the input")
-    expect read_file("missing") is none and read_file("out") is none
-  })
-}
-
-test "a run succeeds just if its input was there and its store was new, whatever their names"
-    with scenarios {
-  contents: List<Text?> = [none, "", lines([view("a", 0)])]
-  files = Map.of_pairs([("a", each(contents)), ("b", each(contents))])
-  store = each("a", "b")
-  spelling = each("", "./")
-  with_tool(() => {
-    for name, before in files {
-      if before is some(text) { write_file("./{name}", text) }
-    }
-
-    exit_code = run_command("build a --store {spelling}{store}").exit_code
-    is_new = (files[store] else "") == ""
-    expect exit_code == if files["a"] is none { 2 } else if is_new { 0 } else { 3 }
-
-    visits = if files["a"] == "" { "" } else { store_for([view("a", 0)]) }
-    for name, before in files {
-      expect read_file("./{name}") == if name == store and exit_code == 0 { visits } else { before }
-    }
-  })
-}
-
-test "a signal stops the reading, and the accepted views reach a busy store" with scenarios {
-  with_tool(() => {
-    process = start_command("build --store out --store-delay 1m")
-    process.type_text(lines([view("a", 0), view("b", 50)]) + `{"id":"half a li`)
-    wait(1s)
-    process.signal(:term)
-    expect process.wait_for_exit(5m) == 143
-    expect process.stderr() == "visits: accepted_views=2 refused_lines=0 stored_visits=2\n"
-    expect stored() == "a0 | b50"
-  })
-}
-
-test "a signal doesn't hide that the store failed" with scenarios {
-  with_tool(() => {
-    process = start_command("build --store out")
-    process.type_text(lines([view("a", 0)]))
-    wait(1s)
-    set_disk_fault(:full)
-    process.signal(:int)
-    expect process.wait_for_exit(1m) == 3
-  })
-}
-
 pub const carry_on = "build --store out --state held"
 
 fn both_files() -> (List<u8>?, List<u8>?) { (read_file_bytes("held"), read_file_bytes("out")) }
@@ -142,7 +75,7 @@ pub fn expect_run(
 }
 
 // Checks that a run is refused without waiting for its input, and changes neither file.
-fn expect_no_run(command: Str, exit_code: Int, message: Str) {
+pub fn expect_no_run(command: Str, exit_code: Int, message: Str) {
   before = both_files()
   process = start_command(command)
   expect process.wait_for_exit(1s) == exit_code
@@ -182,52 +115,12 @@ test "a visit carries on through several runs, until one finishes it" with scena
   })
 }
 
-test "a default gap or lateness has to match the first run's too" with scenarios {
-  option = each("--gap", "--lateness")
-  length = each("5m", "0s", "1h30m", "1m0.5s")
-  with_tool(() => {
-    expect run_command("{carry_on} {option} {length}").exit_code == 0
-    expect_no_run(carry_on, 2, "{option} has to be {length},")
-  })
-}
-
-test "--finish is a wrong option without --state" with scenarios {
-  with_tool(() => expect_no_run("build --store out --finish", 2, "--finish needs --state"))
-}
-
-test "a file that isn't a state is refused, and no store is made" with scenarios {
-  contents = each("milk, eggs\n", "", "visits state\n")
-  with_tool(() => {
-    write_file("held", contents)
-    expect_no_run(carry_on, 3, "can't use the state")
-  })
-}
-
-test "a first run that's refused makes neither file" with scenarios {
-  with_tool(() => {
-    expect_no_run("build --store out --state nowhere/held", 3, "can't use the state")
-    expect_no_run("build --store nowhere/out --state held", 3, "can't use the store")
-    write_file("out", "old\n")
-    expect_no_run(carry_on, 3, "can't use the store")
-  })
-}
-
-test "the state can't be the store or the input, whether or not it exists" with scenarios {
-  name = each("held", "./held")
-  has_state = each(false, true)
-  with_tool(() => {
-    if has_state { expect run_command(carry_on).exit_code == 0 }
-    expect_no_run("build --store {name} --state held", 2, "--state and --store name the same file")
-    expect_no_run("{carry_on} {name}", 2, "--state names the input")
-  })
-}
-
 pub fn first_hour() -> List<View> { [view("a", 0), view("b", 45, "ann"), view("c", 50)] }
 
-fn second_hour() -> List<View> { [view("d", 70, "ann"), view("d", 95)] }
+pub fn second_hour() -> List<View> { [view("d", 70, "ann"), view("d", 95)] }
 
 // Starts a run, and kills it once it has stored what it can of these views.
-fn kill_after(views: [View]) {
+pub fn kill_after(views: [View]) {
   process = start_command(carry_on)
   process.type_text(lines(views))
   wait(1s)
@@ -342,43 +235,6 @@ test "however the lines are divided, each run stores what's due and holds the re
   })
 }
 
-test "a signal holds the open visits, even with --finish, and the run counts" with scenarios {
-  option = each("", "--finish")
-  with_tool(() => {
-    process = start_command("{carry_on} {option} --store-delay 1m")
-    process.type_text(lines(first_hour()) + `{"id":"half a li`)
-    wait(1s)
-    process.signal(:term)
-    if each(false, true) { process.close_input() }
-    expect process.wait_for_exit(5m) == 143
-    expect process.stderr()
-      == "visits: accepted_views=3 refused_lines=0 stored_visits=1 held_views=2\n"
-
-    power_loss()
-    expect_run(
-      "{carry_on} --finish",
-      lines(second_hour()),
-      accepted: 2,
-      refused: 0,
-      visits: 2,
-      held: 0,
-    )
-    expect stored() == "a0 | c50 | b45 d70 d95"
-  })
-}
-
-test "a signal after the end of the input doesn't stop --finish" with scenarios {
-  with_tool(() => {
-    process = start_command("{carry_on} --finish --store-delay 1m")
-    process.type_text(lines(first_hour()))
-    process.close_input()
-    wait(1s)
-    process.signal(:term)
-    expect process.wait_for_exit(5m) == 143 and stored() == "a0 | b45 | c50"
-    expect_no_run(carry_on, 2, "the state is finished")
-  })
-}
-
 test "--finish has no effect if the input can't be read" with scenarios {
   with_tool(() => {
     expect_run(carry_on, lines(first_hour()), accepted: 3, refused: 0, visits: 1, held: 2)
@@ -474,15 +330,6 @@ test "the file of refused lines is made even if nothing is refused" with scenari
   })
 }
 
-test "if the file of refused lines can't be opened, the run is refused" with scenarios {
-  command = each("build --store out", carry_on)
-  path = each("nowhere/bad.jsonl", ".")
-  with_tool(() => {
-    if each(false, true) { kill_after(first_hour()) }
-    expect_no_run("{command} --refused {path}", 3, "can't open the file for refused lines")
-  })
-}
-
 test "a refused line is copied while the input is open and the store is busy" with scenarios {
   with_tool(() => {
     process = start_command("build --store out --store-delay 1m {keep_refused}")
@@ -538,31 +385,6 @@ test "a full disk is reported for both the refused lines and the store" with sce
     expect process.wait_for_exit(1m) == 3
     expect process.stderr().contains("can't write the refused lines")
     expect process.stderr().contains("the store failed")
-  })
-}
-
-test "the refused lines can't go in the store or the state, whether or not those exist"
-    with scenarios {
-  spelling = each("", "./")
-  message = "the refused lines can't go in the"
-  with_tool(() => {
-    if each(false, true) { expect run_command(carry_on).exit_code == 0 }
-    expect_no_run("build --store out --refused {spelling}out", 2, "{message} store")
-    expect_no_run("{carry_on} --refused {spelling}out", 2, "{message} store")
-    expect_no_run("{carry_on} --refused {spelling}held", 2, "{message} state")
-  })
-}
-
-test "the file of refused lines may be the input, unless that's missing" with scenarios {
-  command = "build bad --store out {keep_refused}"
-  with_tool(() => {
-    expect_no_run(command, 2, "can't read the input")
-    expect read_file("bad") is none
-
-    input = "[]\n" + json.encode(view("a", 0))
-    write_file("bad", input)
-    expect_run(command, "", accepted: 1, refused: 1, visits: 1)
-    expect read_file("bad") == "{input}\n[]\n"
   })
 }
 
@@ -693,19 +515,6 @@ test "runs that fail leave a state as it was, for a later one to finish" with sc
     expect visits[1].checkout.map(reached => reached.step) == [:cart, :shipping, :payment]
     expect visits[2].user is none
   })
-}
-
-test "without a state, a store that isn't new is refused and left as it was" with scenarios {
-  with_tool(() => {
-    write_file("out", "old\n")
-    expect_no_run("build --store out", 3, "can't start a new store")
-  })
-}
-
-test "a missing input is reported ahead of the other files, and none is made" with scenarios {
-  with_tool(
-    () => expect_no_run("{carry_on} missing --refused nowhere/r", 2, "can't read the input")
-  )
 }
 
 // Which files can't be written.
