@@ -1,21 +1,14 @@
 #!/bin/sh
 # Feeds the built program, $PROGRAM, 100,000 shoppers in 31 runs, some of which break.
 set -e
+. "$(dirname "$0")/helpers.sh"
 
 "$PROGRAM" generate --shoppers 100000 > views
 "$PROGRAM" build views --store whole
 split -l $(($(wc -l < views) / 31 + 1)) views part_
 
-# Runs a command, and checks that it exits with this code.
-exits_with() {
-  expected=$1
-  shift
-  code=0
-  "$@" 2> log || code=$?
-  [ "$code" = "$expected" ]
-}
-
 store_size() { wc -c < store; }
+has_grown() { [ "$(store_size)" != "$before" ]; }
 
 # Kills a run on this input once it has added to the store. The pipe keeps it from ending first.
 kill_run() {
@@ -24,10 +17,7 @@ kill_run() {
   worker=$!
   exec 3> pipe
   cat "$1" >&3
-  while [ "$(store_size)" = "$before" ]; do
-    kill -0 "$worker"
-    sleep 0.05
-  done
+  await has_grown
   exits_with 3 "$PROGRAM" build "$1" --store other --state held
   exits_with 3 "$PROGRAM" build "$1" --store store --state other
   [ ! -e other ]

@@ -1,15 +1,7 @@
 #!/bin/sh
 # Has the built program, $PROGRAM, keep its refused lines, with real files, pipes and locks.
 set -e
-
-# Runs a command, and checks that it exits with this code.
-exits_with() {
-  expected=$1
-  shift
-  code=0
-  "$@" 2> log || code=$?
-  [ "$code" = "$expected" ]
-}
+. "$(dirname "$0")/helpers.sh"
 
 # Many of these views are late, and the option changes nothing but its own file.
 "$PROGRAM" generate --shoppers 100000 --max-delay 15m > views
@@ -31,7 +23,7 @@ cmp twice redirected
 
 # Runs that share a file keep each line whole, though it's far over the limit.
 long_line() {
-  head -c "$2" /dev/zero | tr '\0' "$1"
+  repeated "$1" "$2"
   echo
 }
 
@@ -46,17 +38,13 @@ long_line a 300000000 | exits_with 1 "$PROGRAM" build --store empty --refused lo
 long_line a 300000000 | cmp - long
 
 # A last line that's cut off doesn't keep another run out while the store is slow.
-view() { echo "{\"id\":\"$1\",\"device\":\"$1\",\"at\":\"2024-05-01T$2:00Z\",\"page\":\"/\"}"; }
-seq 14000 | sed "s|.*|$(view '&' 10:00)|" > cut
-view z 12:00 >> cut
+seq 14000 | sed "s|.*|$(view '&' '&' 10:00)|" > cut
+view z z 12:00 >> cut
 printf '{"id":"cut' >> cut
 "$PROGRAM" build cut --store slow --refused cut_off --store-delay 7s 2> /dev/null &
 worker=$!
 trap 'kill -KILL "$worker"' EXIT
-while [ ! -s cut_off ]; do
-  kill -0 "$worker"
-  sleep 0.1
-done
+await [ -s cut_off ]
 exits_with 0 "$PROGRAM" build /dev/null --store quick --refused cut_off
 echo '{"id":"cut' | cmp - cut_off
 kill -KILL "$worker"

@@ -1,6 +1,7 @@
 #!/bin/sh
-# Runs the built program, $PROGRAM, in an empty folder. Only here do the lanes get real threads.
+# Runs the built program, $PROGRAM, on 100,000 shoppers with several lanes, delays and a signal.
 set -e
+. "$(dirname "$0")/helpers.sh"
 
 # Prints the ids of the views in an input, or in a store, sorted.
 input_ids() { cut -d'"' -f4 | LC_ALL=C sort; }
@@ -20,17 +21,12 @@ for lanes in 1 3 64; do
 done
 
 # A signal while the store is holding everything up loses no accepted view.
-"$PROGRAM" build views --store stopped --store-delay 1s 2> log &
+"$PROGRAM" build views --store stopped --store-delay 1s 2> tally &
 worker=$!
-while [ ! -s stopped ]; do
-  kill -0 "$worker"
-  sleep 0.1
-done
+await [ -s stopped ]
 kill -TERM "$worker"
-code=0
-wait "$worker" || code=$?
-[ "$code" = 143 ]
-accepted=$(sed 's/.*accepted_views=\([0-9]*\).*/\1/' log)
+exits_with 143 wait "$worker"
+accepted=$(sed 's/.*accepted_views=\([0-9]*\).*/\1/' tally)
 [ "$accepted" -lt "$(wc -l < views)" ]
 head -n "$accepted" views | input_ids > sent
 stored_ids < stopped | cmp - sent

@@ -1,22 +1,22 @@
 #!/bin/sh
 # Has another program add to, move and empty the refused lines of the built program, $PROGRAM.
 set -e
+. "$(dirname "$0")/helpers.sh"
 
 add() { echo note >> bad; echo note >> added; }
 move() { mv bad "$(mktemp moved.XXXXXX)" 2> /dev/null || true; }
 empty() { : > bad; }
 
-# Builds from standard input, and checks that the run counts, with exit code 1.
-build() {
-  code=0
-  "$PROGRAM" build --store store --state held --refused bad 2> log || code=$?
-  touch ended
-  [ "$code" = 1 ]
+# Builds from standard input, and checks that the run counts, with exit code 1. Whether or not it
+# does, this makes the file `ended`.
+build() (
+  trap 'touch ended' EXIT
+  exits_with 1 "$PROGRAM" build --store store --state held --refused bad
   "$PROGRAM" build --store store --state held --finish < /dev/null 2> /dev/null
-}
+)
 
 "$PROGRAM" generate --shoppers 200000 --max-delay 11m > views
-"$PROGRAM" build views --store plain --refused plain_bad 2> /dev/null || [ $? = 1 ]
+exits_with 1 "$PROGRAM" build views --store plain --refused plain_bad
 sort plain_bad > expected
 
 for action in add move empty; do
@@ -43,14 +43,14 @@ for action in add move empty; do
   cd "../long_$action"
   touch added moved.none bad
   (
-    head -c 1500000 /dev/zero | tr '\0' x
+    repeated x 1500000
     while [ "$(wc -c < bad)" -lt 1500000 ] && [ ! -e ended ]; do sleep 0.05; done
     "$action"
-    head -c 500000 /dev/zero | tr '\0' y
+    repeated y 500000
     echo
   ) | build
-  if [ "$action" != empty ]; then head -c 1500000 /dev/zero | tr '\0' x; fi > expected
-  (cat added; head -c 500000 /dev/zero | tr '\0' y; echo) >> expected
+  if [ "$action" != empty ]; then repeated x 1500000; fi > expected
+  (cat added; repeated y 500000; echo) >> expected
   cat moved.* bad | cmp - expected
   cd ..
 done
